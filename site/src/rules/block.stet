@@ -1,0 +1,99 @@
+// The magnets, and the ways in which one can be turned and moved.
+
+// A cell of the tray, counted from its top left corner.
+pub data Cell { x: Int, y: Int }
+
+// The name that the page prints along its edges, such as "B3".
+pub fn Cell.label(self) -> Text { "{column_letter(@x)}{@y + 1}" }
+
+pub fn column_letter(column: Int) -> Text { "{Char(u8(Int('A') + column))}" }
+
+// A picture has a slash between its rows. N and S are the poles, and # is plain metal.
+pub table Shape | title: Str  | picture: Str {
+  domino        | "domino"    | "NS"
+  bar           | "bar"       | "N#S"
+  elbow         | "elbow"     | "N#/.S"
+  rod           | "rod"       | "N##S"
+  square        | "square"    | "N#/#S"
+  hook          | "hook"      | "N##/..S"
+  tee           | "tee"       | "N##/.S."
+  zigzag        | "zigzag"    | "N#./.#S"
+  horseshoe     | "horseshoe" | "N.S/###"
+  boot          | "boot"      | "N#./##S"
+  corner        | "corner"    | "N../#../##S"
+}
+
+// A magnet in one position. Its poles are in the middles of two of its cells.
+pub data Block { shape: Shape, cells: List<Cell>, north: Cell, south: Cell }
+
+// The block as its picture shows it.
+pub fn Block.new(shape: Shape) -> Block {
+  Block {
+    shape,
+    cells: cells_marked(shape.picture, "N#S"),
+    north: cells_marked(shape.picture, "N")[0],
+    south: cells_marked(shape.picture, "S")[0],
+  }
+}
+
+fn cells_marked(picture: Str, marks: Str) -> List<Cell> {
+  var cells = List<Cell>()
+  for y, row in picture.split('/').list() {
+    for x, mark in row.bytes {
+      if marks.bytes.has(mark) { cells.push(Cell { x, y }) }
+    }
+  }
+
+  cells
+}
+
+// The top left cell of the smallest rectangle that holds the block.
+pub fn Block.corner(self) -> Cell {
+  Cell { x: @least(cell => cell.x), y: @least(cell => cell.y) }
+}
+
+pub fn Block.width(self) -> Int { @greatest(cell => cell.x) - @corner().x + 1 }
+pub fn Block.height(self) -> Int { @greatest(cell => cell.y) - @corner().y + 1 }
+
+fn Block.least(self, measure: fn(Cell) -> Int) -> Int {
+  @cells.map(measure).min() else panic("a block has cells")
+}
+
+fn Block.greatest(self, measure: fn(Cell) -> Int) -> Int {
+  @cells.map(measure).max() else panic("a block has cells")
+}
+
+pub fn Block.shifted(self, right: Int, down: Int) -> Block {
+  @mapped(cell => Cell { x: cell.x + right, y: cell.y + down })
+}
+
+pub fn Block.moved_to(self, corner: Cell) -> Block {
+  from = @corner()
+  @shifted(corner.x - from.x, corner.y - from.y)
+}
+
+// A quarter turn clockwise, about the block's middle as nearly as whole cells allow. The division
+// rounds toward zero, so four turns bring the block back to where it began.
+pub fn Block.turned(self) -> Block {
+  slack = (@width() - @height()) / 2
+  @mapped(cell => Cell { x: -cell.y, y: cell.x }).moved_to(@corner()).shifted(slack, -slack)
+}
+
+// The block turned over like a page, so that its left becomes its right.
+pub fn Block.flipped(self) -> Block {
+  @mapped(cell => Cell { x: -cell.x, y: cell.y }).moved_to(@corner())
+}
+
+// The block on the same cells, with north and south swapped.
+pub fn Block.reversed(self) -> Block { Block { ..self, north: @south, south: @north } }
+
+// The eight ways to turn and flip the block, some of which may look alike.
+pub fn Block.poses(self) -> List<Block> {
+  var poses: List<Block> = [self, @flipped()]
+  for earlier in 0..6 { poses.push(poses[earlier].turned()) }
+  poses
+}
+
+fn Block.mapped(self, move: fn(Cell) -> Cell) -> Block {
+  Block { shape: @shape, cells: @cells.map(move), north: move(@north), south: move(@south) }
+}

@@ -1,0 +1,92 @@
+// The tray and its blocks. Only this file can change one, so only this file has to keep blocks
+// apart.
+import ./block { Block, Cell }
+
+// A block that's in the hand is held above the tray. It takes up no cell, and adds nothing to the
+// field.
+pub type Place = on_rack | in_hand | in_tray
+
+pub data Piece { block: Block, place: Place }
+
+pub type Tray {
+  pub readonly columns: Int,
+  pub readonly rows: Int,
+  pub readonly pieces: List<Piece>,
+}
+  // No block hangs over the edge.
+  claim every piece in @pieces {
+    if piece.place == :in_tray {
+      every cell in piece.block.cells { 0 <= cell.x < @columns and 0 <= cell.y < @rows }
+    }
+  }
+  // No two blocks share a cell.
+  claim every i, a in @pieces {
+    every j, b in @pieces {
+      if i != j and a.place == :in_tray and b.place == :in_tray {
+        every cell in a.block.cells { not b.block.cells.has(cell) }
+      }
+    }
+  }
+
+// An empty tray, with the blocks on its rack.
+pub fn Tray.new(columns: Int, rows: Int, blocks: [Block]) -> Tray {
+  Tray { columns, rows, pieces: blocks.map(block => Piece { block, place: :on_rack }) }
+}
+
+pub fn Tray.has_cell(self, cell: Cell) -> Bool { 0 <= cell.x < @columns and 0 <= cell.y < @rows }
+
+pub fn Piece.covers(self, cell: Cell) -> Bool { @place == :in_tray and @block.cells.has(cell) }
+
+// Whether the piece at `index` could have this cell. It may be lying there already.
+pub fn Tray.is_free_for(self, index: Int, cell: Cell) -> Bool {
+  for other, piece in @pieces {
+    if other != index and piece.covers(cell) { return false }
+  }
+
+  @has_cell(cell)
+}
+
+pub fn Tray.has_room(self, index: Int, block: Block) -> Bool {
+  block.cells.all(cell => @is_free_for(index, cell))
+}
+
+// Lays the piece at `index` in the tray as `block`, or returns false if there's no room for that.
+pub fn Tray.lay(edit self, index: Int, block: Block) -> Bool {
+  require 0 <= index < @pieces.size
+  spec is_inside = every cell in block.cells {
+    0 <= cell.x < old @columns and 0 <= cell.y < old @rows
+  }
+
+  spec is_clear = every other, piece in old @pieces {
+    if other != index and piece.place == :in_tray {
+      every cell in block.cells { not piece.block.cells.has(cell) }
+    }
+  }
+
+  claim result == (is_inside and is_clear)
+  claim if result { @pieces[index] == Piece { block, place: :in_tray } }
+  claim every other, piece in old @pieces { other == index or @pieces[other] == piece }
+  claim if not result { identical(self, old self) }
+
+  if not @has_room(index, block) { return false }
+  @pieces[index] = Piece { block, place: :in_tray }
+  true
+}
+
+pub fn Tray.hold(edit self, index: Int, block: Block) {
+  @pieces[index] = Piece { block, place: :in_hand }
+}
+
+pub fn Tray.put_on_rack(edit self, index: Int, block: Block) {
+  @pieces[index] = Piece { block, place: :on_rack }
+}
+
+// The same packing with every pole reversed.
+pub fn Tray.reversed(self) -> Tray {
+  claim result.pieces.size == @pieces.size
+  claim every i, piece in result.pieces {
+    piece.block.north == @pieces[i].block.south and piece.block.south == @pieces[i].block.north
+  }
+
+  Tray { ..self, pieces: @pieces.map(piece => Piece { ..piece, block: piece.block.reversed() }) }
+}
