@@ -1,0 +1,119 @@
+// Compares the filings over two trays, to say whether they match and where they differ most.
+import ./field { Point, Slant, slant_at, units_per_cell }
+import ./tray { Tray }
+
+// A packing wins if its filings lie within this many degrees of the card's, on average.
+pub const margin_degrees = 3
+
+pub const ring_radius = units_per_cell * 3 / 4
+
+const samples_per_side = 4
+const sample_spacing = units_per_cell / samples_per_side
+
+// How many degrees apart the two patterns are at one point.
+pub data Gap { point: Point, degrees: Int }
+
+pub type Verdict = matched(tenths: Int) | missed(tenths: Int, ring: Point)
+
+// The average gap, in tenths of a degree.
+pub fn Verdict.tenths(self) -> Int {
+  match self {
+    :matched(tenths) | :missed(tenths, _) => tenths
+  }
+}
+
+// The angle between two lines. Filings that lie any way are 45 degrees from a line, on average.
+pub fn angle_between(first: Slant?, second: Slant?) -> Int {
+  claim 0 <= result <= 90
+  claim (result == 0) == (first == second)
+
+  if first == second { return 0 }
+  (some(a), some(b)) = (first, second) else return 45
+  min((a - b).abs(), 180 - (a - b).abs())
+}
+
+// The points at which patterns are compared. They go one step past the tray's edge, so that every
+// ring holds as many of them as any other.
+fn sample_points(columns: Int, rows: Int) -> List<Point> {
+  lattice(
+    columns * samples_per_side + 2,
+    rows * samples_per_side + 2,
+    -sample_spacing / 2,
+    sample_spacing,
+  )
+}
+
+// A ring can be centered on a cell, between two cells or where four meet.
+fn ring_centers(columns: Int, rows: Int) -> List<Point> {
+  lattice(2 * columns - 1, 2 * rows - 1, units_per_cell / 2, units_per_cell / 2)
+}
+
+fn lattice(across: Int, down: Int, start: Int, spacing: Int) -> List<Point> {
+  List.filled_by(across * down, i => Point {
+    x: start + i % across * spacing,
+    y: start + i / across * spacing,
+  })
+}
+
+pub fn gaps_between(card: Tray, attempt: Tray) -> List<Gap> {
+  sample_points(card.columns, card.rows).map(point => gap_at(card, attempt, point))
+}
+
+fn gap_at(card: Tray, attempt: Tray, point: Point) -> Gap {
+  Gap { point, degrees: angle_between(slant_at(card, point), slant_at(attempt, point)) }
+}
+
+fn total_in_ring(gaps: [Gap], center: Point) -> Int {
+  gaps.sum(gap => if gap.point.distance_squared(center) <= ring_radius * ring_radius {
+    gap.degrees
+  } else {
+    0
+  })
+}
+
+// Only the filings are compared, so it doesn't matter which blocks made them.
+pub fn judge(card: Tray, attempt: Tray) -> Verdict {
+  spec all_gaps = gaps_between(card, attempt)
+  claim (result is :matched(_))
+    == (all_gaps.sum(gap => gap.degrees) <= margin_degrees * all_gaps.size)
+
+  // The figure that the player is shown never disagrees with the verdict.
+  claim (result is :matched(_)) == (result.tenths() <= margin_degrees * 10)
+
+  // No other ring would hold more of the difference.
+  claim if result is :missed(_, ring) {
+    every other in ring_centers(card.columns, card.rows) {
+      total_in_ring(all_gaps, other) <= total_in_ring(all_gaps, ring)
+    }
+  }
+
+  verdict_on(gaps_between(card, attempt), ring_centers(card.columns, card.rows))
+}
+
+fn verdict_on(gaps: [Gap], centers: [Point]) -> Verdict {
+  // Rounding up keeps a near miss from being shown as exactly the margin.
+  tenths = (gaps.sum(gap => gap.degrees) * 10).ceil_div(gaps.size)
+  if tenths <= margin_degrees * 10 { return :matched(tenths) }
+  worst = centers.max_by(center => total_in_ring(gaps, center)) else panic("a tray has cells")
+  :missed(tenths, worst)
+}
+
+pub proof fn reversing_every_pole_is_the_same_answer(card: Tray, attempt: Tray) {
+  claim if judge(card, attempt) returns verdict and judge(card, attempt.reversed()) returns other {
+    other == verdict
+  }
+
+  if gaps_between(card, attempt) returns forward
+      and gaps_between(card, attempt.reversed()) returns backward {
+    prove every i, gap in forward { backward[i] == gap } by {
+      field.reversing_turns_no_filing(attempt, gap.point)
+    }
+
+    prove identical(backward, forward)
+  }
+}
+
+// Nobody is given a card that its own packing fails to match.
+pub proof fn a_card_matches_itself(card: Tray) {
+  claim if judge(card, card) returns verdict { verdict == :matched(0) }
+}

@@ -1,0 +1,59 @@
+import ./block { Block, Cell }
+import ./helpers { packed }
+
+expect angle_between(10, 40) == 30
+expect angle_between(179, 1) == 2
+expect angle_between(0, 90) == 90
+expect angle_between(none, 90) == 45
+
+fn bars(are_reversed: [Bool]) -> Tray {
+  blocks = List.filled_by(are_reversed.size, row => {
+    bar = Block(:bar).shifted(0, row)
+    if are_reversed[row] { bar.reversed() } else { bar }
+  })
+
+  packed(3, blocks.size, blocks)
+}
+
+test "reversing both bars matches, and reversing one doesn't" {
+  expect judge(bars([false, true]), bars([true, false])) == :matched(0)
+  expect judge(bars([false, true]), bars([false, false])) == :missed(266, Point { x: 400, y: 800 })
+}
+
+test "an empty tray is 45 degrees from the card" {
+  expect judge(bars([false, true]), Tray(3, 2, [Block(:bar)])).tenths() == 450
+}
+
+test "another packing with the same pattern wins" {
+  level = packed(2, 2, [Block(:domino), Block(:domino).shifted(0, 1).reversed()])
+  upright = Block(:domino).turned()
+  expect judge(level, packed(2, 2, [upright, upright.shifted(1, 0).reversed()])) == :matched(0)
+}
+
+test "a pattern that's within the margin wins, though it isn't the card's" {
+  rows = List.filled_by(29, row => Block(:bar).shifted(0, row))
+  card = packed(3, 30, rows + [Block(:domino).shifted(0, 29)])
+  attempt = packed(3, 30, rows + [Block(:domino).shifted(1, 29)])
+  expect judge(card, attempt) is :matched(1..=30)
+}
+
+// These figures were worked out by a separate program, in floating point.
+test "the ring goes where a misplaced block bends the lines most" {
+  left = Block(:domino).turned()
+  right = left.shifted(5, 1)
+  card = packed(6, 3, [left, left.shifted(2, 0), right])
+  verdict = judge(card, packed(6, 3, [left, left.shifted(2, 0), Block(:domino).shifted(4, 2)]))
+  expect verdict == :missed(246, Point { x: 4400, y: 400 })
+}
+
+test "the samples cover the tray evenly, and every ring holds as many" {
+  points = sample_points(3, 2)
+  expect points.size == 14 * 10
+  expect points.first() == Point { x: -100, y: -100 }
+    and points.last() == Point { x: 2500, y: 1700 }
+  centers = ring_centers(3, 2)
+  expect centers.first() == Point { x: 400, y: 400 }
+    and centers.last() == Point { x: 2000, y: 1200 }
+  ones = points.map(point => Gap { point, degrees: 1 })
+  expect centers.all(center => total_in_ring(ones, center) == 32)
+}
