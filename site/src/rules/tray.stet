@@ -90,3 +90,16 @@ pub fn Tray.reversed(self) -> Tray {
 
   Tray { ..self, pieces: @pieces.map(piece => Piece { ..piece, block: piece.block.reversed() }) }
 }
+
+// A tray with each block lying where it is, or none if they don't fit like that.
+pub fn Tray.packed(columns: Int, rows: Int, blocks: [Block]) -> Tray? {
+  var tray = Tray(columns, rows, [])
+  for block in blocks { tray = try tray.with_another(block) }
+  tray
+}
+
+// This tray with one more block lying in it, or none if there's no room for that.
+pub fn Tray.with_another(self, block: Block) -> Tray? {
+  if not @has_room(@pieces.size, block) { return none }
+  Tray { ..self, pieces: copy @pieces + [Piece { block, place: :in_tray }] }
+}
