@@ -9,18 +9,18 @@ pub fn Cell.label(self) -> Text { "{column_letter(@x)}{@y + 1}" }
 pub fn column_letter(column: Int) -> Text { "{Char(u8(Int('A') + column))}" }
 
 // A picture has a slash between its rows. N and S are the poles, and # is plain metal.
-pub table Shape | title: Str  | picture: Str {
-  domino        | "domino"    | "NS"
-  bar           | "bar"       | "N#S"
-  elbow         | "elbow"     | "N#/.S"
-  rod           | "rod"       | "N##S"
-  square        | "square"    | "N#/#S"
-  hook          | "hook"      | "N##/..S"
-  tee           | "tee"       | "N##/.S."
-  zigzag        | "zigzag"    | "N#./.#S"
-  horseshoe     | "horseshoe" | "N.S/###"
-  boot          | "boot"      | "N#./##S"
-  corner        | "corner"    | "N../#../##S"
+pub table Shape | picture: Str {
+  domino        | "NS"
+  bar           | "N#S"
+  elbow         | "N#/.S"
+  rod           | "N##S"
+  square        | "N#/#S"
+  hook          | "N##/..S"
+  tee           | "N##/.S."
+  zigzag        | "N#./.#S"
+  horseshoe     | "N.S/###"
+  boot          | "N#./##S"
+  corner        | "N../#../##S"
 }
 
 // A magnet in one position. Its poles are in the middles of two of its cells.

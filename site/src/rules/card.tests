@@ -1,0 +1,40 @@
+import ./pattern { judge }
+
+test "a card's code reads back" (id: CardId) { expect CardId.parse(id.code()) == id }
+
+test "a code that names no card is refused" {
+  expect CardId.parse(each("", "0", "13", "-1", "huge-5", "small-", "small--5", "small-4294967296"))
+    is none
+}
+
+// The margin would be too generous if it let either of these mistakes through.
+fn is_strict(card: Card) -> Bool {
+  for index, piece in card.answer.pieces {
+    var attempt = copy card.answer
+    attempt.put_on_rack(index, piece.block)
+    if judge(card.answer, attempt) is :matched(_) { return false }
+    _ = attempt.lay(index, piece.block.reversed())
+    if attempt.pieces.size > 1 and judge(card.answer, attempt) is :matched(_) { return false }
+  }
+
+  true
+}
+
+test "no lesson is won with a block left out, or with just one of several reversed" {
+  expect is_strict(Card(:lesson(each(1..=lessons.size))))
+}
+
+test "nor are the first dealt cards" {
+  expect is_strict(Card(:dealt(each(TraySize.all), u32(each(0..10)))))
+}
+
+test "a card starts with its blocks on the rack, smallest first" {
+  tray = Card(:lesson(6)).starting_tray()
+  expect tray == Tray(4, 3, [Block(:bar), Block(:tee), Block(:horseshoe)])
+}
+
+// Links to dealt cards would break if the dealing changed.
+test "a link to a dealt card keeps its meaning" {
+  shapes = Card(:dealt(:medium, 0)).answer.pieces.map(piece => piece.block.shape)
+  expect shapes == [:horseshoe, :boot, :zigzag, :tee, :domino]
+}
