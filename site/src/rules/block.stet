@@ -63,6 +63,8 @@ fn Block.greatest(self, measure: fn(Cell) -> Int) -> Int {
   @cells.map(measure).max() else panic("a block has cells")
 }
 
+pub fn Block.overlaps(self, other: Block) -> Bool { @cells.any(cell => other.cells.has(cell)) }
+
 pub fn Block.shifted(self, right: Int, down: Int) -> Block {
   @mapped(cell => Cell { x: cell.x + right, y: cell.y + down })
 }

@@ -103,3 +103,8 @@ pub fn Tray.with_another(self, block: Block) -> Tray? {
   if not @has_room(@pieces.size, block) { return none }
   Tray { ..self, pieces: copy @pieces + [Piece { block, place: :in_tray }] }
 }
+
+// The blocks that are in the tray.
+pub fn Tray.laid(self) -> List<Block> {
+  @pieces.filter(piece => piece.place == :in_tray).map(piece => piece.block)
+}

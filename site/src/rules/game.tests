@@ -1,0 +1,118 @@
+fn lay(edit game: Game, index: Int, x: Int, y: Int) {
+  game.select(index)
+  if not game.lay_at(Cell { x, y }) { panic("there's no room") }
+}
+
+// The second card has two bars that point opposite ways. These point the same way.
+fn two_bars() -> Game {
+  var game = Game(Card(:lesson(2)))
+  lay(edit game, 0, 0, 0)
+  lay(edit game, 1, 0, 2)
+  game
+}
+
+test "swapping the poles of either bar wins, but only after a tap" {
+  var game = two_bars()
+  game.tap()
+  expect game.verdict() is some(:missed(_, _))
+  game.select(each(0, 1))
+  game.twist(:swap_poles)
+  expect game.verdict() is none and not game.is_won
+  game.tap()
+  expect game.is_won and game.taps == 2
+}
+
+test "a tap isn't counted if the tray is empty or unchanged, or the card is won" {
+  var empty = Game(Card(:lesson(2)))
+  empty.tap()
+  expect empty.taps == 0
+
+  var game = two_bars()
+  game.tap()
+  game.tap()
+  expect game.taps == 1
+  for _ in 0..2 {
+    game.select(0)
+    game.twist(:swap_poles)
+    game.tap()
+  }
+
+  expect game.is_won and game.taps == 2
+}
+
+test "a block with no room to turn waits in the hand until it fits again" {
+  var game = two_bars()
+  game.twist(:turn)
+  expect game.tray.pieces[1].place == :in_hand
+  game.twist(:turn)
+  expect game.tray.pieces[1].place == :in_tray
+  expect game.tray.pieces[1].block.north.label() == "C3"
+}
+
+test "a block in the hand goes to the rack when another is chosen or the paper is tapped" {
+  var game = two_bars()
+  game.twist(:turn)
+  if each(true, false) { game.select(0) } else { game.tap() }
+  expect game.tray.pieces[1].place == :on_rack
+}
+
+test "a nudge brings a block to the first opening, and stops at the wall" {
+  var game = two_bars()
+  game.take_out()
+  game.nudge(0, 1)
+  expect game.tray.pieces[1].block.north.label() == "A2"
+  for _ in 0..5 { game.nudge(0, 1) }
+  expect game.tray == two_bars().tray
+}
+
+test "undo takes back one move, and a refused move isn't one" {
+  var game = two_bars()
+  expect not game.lay_at(Cell { x: 0, y: 0 })
+  game.empty_tray()
+  game.undo()
+  expect game.tray == two_bars().tray
+  game.undo()
+  expect game.tray.laid().size == 1
+}
+
+type Small = Int where 0 <= it <= 3
+type Step = Int where -1 <= it <= 1
+
+type Move =
+  | select(Small)
+  | lay(Small, Small)
+  | twist(Twist)
+  | nudge(Step, Step)
+  | take_out
+  | reverse_all
+  | empty
+  | undo
+  | tap
+
+fn make(edit game: Game, move: Move) {
+  match move {
+    :select(index) => game.select(index)
+    :lay(x, y) => _ = game.lay_at(Cell { x, y })
+    :twist(twist) => game.twist(twist)
+    :nudge(right, down) => game.nudge(right, down)
+    :take_out => game.take_out()
+    :reverse_all => game.reverse_every_pole()
+    :empty => game.empty_tray()
+    :undo => game.undo()
+    :tap => game.tap()
+  }
+}
+
+test "no moves can bend a block, or leave one in the hand that isn't selected" (moves: List<Move>) {
+  var game = Game(Card(:lesson(8)))
+  game.select(0)
+  for move in moves {
+    make(edit game, move)
+    for index, piece in game.tray.pieces {
+      expect piece.place != :in_hand or game.selected == index
+      original = game.card.starting_tray().pieces[index].block
+      poses = original.poses() + original.reversed().poses()
+      expect poses.any(pose => pose.moved_to(piece.block.corner()) == piece.block)
+    }
+  }
+}
