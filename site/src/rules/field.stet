@@ -6,7 +6,7 @@ import ./block { Cell }
 import ./tray { Piece, Tray }
 
 pub const units_per_cell = 800
-const pole_strength = 100_000_000
+pub const pole_strength = 100_000_000
 
 // A point on the paper, in units from the tray's top left corner.
 pub data Point { x: Int, y: Int }
