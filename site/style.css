@@ -1,5 +1,91 @@
 @import "stet/look";
 
-/* The build works out the page's colors from this one. `stet doc PAGE-PARTS.look` has the other settings, and the classes. */
-@palette { color: #2a5bd7 }
-#card { width: 600px; aspect-ratio: 600 / 480 }
+@palette { color: #e9b44c }
+
+:root {
+  --font-heading: "Iowan Old Style", "Palatino Linotype", Palatino, Georgia, serif;
+  --felt: #1d302e;
+  --recess: #12201f;
+  --chalk: #f2ecdd;
+  --faint: #a9bdb7;
+  --brass: #e9b44c;
+  --good: #6fd6a4;
+  color-scheme: dark;
+}
+
+body {
+  min-height: 100dvh;
+  background: radial-gradient(ellipse at 50% 25%, #2b4642, var(--felt) 75%) var(--felt);
+  color: var(--chalk);
+}
+
+/* The sheets are as large as lets the whole bench fit in the window. */
+.desk {
+  --sheet: clamp(24rem, 100dvh - 11.5rem, 52rem);
+  max-width: calc(2 * var(--sheet) + 4.5rem);
+  margin-inline: auto;
+  padding: 0 1.25rem 0.5rem;
+}
+
+.desk > header {
+  display: flex;
+  align-items: center;
+  gap: 0.25rem;
+  min-height: 3.5rem;
+}
+
+h1 {
+  display: flex;
+  align-items: center;
+  gap: 0.5rem;
+  margin: 0 auto 0 0;
+  font-size: 1.5rem;
+}
+
+h1 svg { color: var(--brass) }
+
+main {
+  display: grid;
+  grid-template: "card bench" auto "notes bench" 1fr / minmax(0, 1fr) minmax(0, 1fr);
+  gap: 0.75rem 2rem;
+}
+
+main h2 {
+  margin: 0 0 0.4rem;
+  font-family: var(--font-heading);
+  font-size: 1.15rem;
+  line-height: 1.5rem;
+}
+
+.card-side { grid-area: card }
+.bench-side { grid-area: bench }
+
+.notes {
+  grid-area: notes;
+  display: flex;
+  flex-direction: column;
+  gap: 0.6rem;
+  padding: 0.85rem 1.1rem;
+  border-radius: 10px;
+  background: var(--recess);
+}
+
+.notes p { margin: 0 }
+
+/* A drawing is a stack of canvases, so that each can be repainted by itself. */
+.layers { position: relative }
+
+.layers canvas {
+  position: absolute;
+  inset: 0 0 auto;
+  width: 100%;
+  pointer-events: none;
+}
+
+.target {
+  aspect-ratio: 600 / 480;
+  border-radius: 6px;
+  box-shadow: 0 6px 20px rgb(0 0 0 / 0.35);
+}
+
+.bench { aspect-ratio: 1 }

@@ -1,9 +1,10 @@
-import test_tabs { css, open_tab, wait }
+import test_tabs
+import ./player { color, is_iron, is_north, is_south, open }
 
 with test_tabs
 
-test "filings heap up on the card at the bar's two poles" {
-  tab = open_tab("/")
-  wait(100ms)
-  expect tab.color_at(css("#card"), 300.0, each(120.0, 360.0)).r < 80
+test "the first card shows an upright bar's poles, and the bar waits on the rack" {
+  tab = open("/")
+  expect is_iron(color(tab, "#card", 300, 120)) and is_iron(color(tab, "#card", 300, 360))
+  expect is_north(color(tab, "#tray", 261, 555)) and is_south(color(tab, "#tray", 339, 555))
 }

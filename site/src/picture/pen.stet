@@ -6,13 +6,14 @@ pub type Pen = CanvasRenderingContext2D
 
 pub const serif = "Iowan Old Style, Palatino Linotype, Palatino, Georgia, serif"
 
-// How many of the screen's pixels there are across a canvas.
-pub fn pixel_width(canvas: HTMLCanvasElement) -> Int {
-  (F64(canvas.client_width) * window.device_pixel_ratio).round().to_int_clamped(1, 2400)
+// How many of the screen's pixels there are across an element.
+pub fn pixel_width(element: HTMLElement) -> Int {
+  (F64(element.client_width) * window.device_pixel_ratio).round().to_int_clamped(1, 2400)
 }
 
 // Wipes a canvas and gives it this many pixels across. The pen draws in the sheet's units.
-pub fn fresh_pen(canvas: HTMLCanvasElement, pixels: Int, height: F64 = sheet_height) -> Pen {
+pub fn fresh_pen(id: Str, pixels: Int, height: F64 = sheet_height) -> Pen {
+  canvas = document.get_element_by_id(id)?.as<HTMLCanvasElement>() else panic("no such canvas")
   scale = F64(pixels) / sheet_width
   rows = (height * scale).ceil().to_int_clamped()
   if canvas.width != pixels or canvas.height != rows {

@@ -39,7 +39,7 @@ pub fn Game.select(edit self, index: Int?) {
   @selected = index
 }
 
-fn Game.held(self) -> Int? { @tray.pieces.find_where(piece => piece.place == :in_hand) }
+pub fn Game.held(self) -> Int? { @tray.pieces.find_where(piece => piece.place == :in_hand) }
 
 pub fn Game.tap(edit self) {
   // A tap wins just when the pattern matches, and a win is never taken away.
@@ -91,7 +91,7 @@ pub fn Game.nudge(edit self, right: Int, down: Int) {
     entering = piece.block.moved_to(Cell { x: 0, y: 0 })
     @lay_or_hold(index, openings(@tray, index, entering).first() else entering)
   } else {
-    @lay_or_hold(index, over_tray(@tray, piece.block.shifted(right, down)))
+    @lay_or_hold(index, @tray.within_walls(piece.block.shifted(right, down)))
   }
 }
 
@@ -128,13 +128,4 @@ fn openings(tray: Tray, index: Int, block: Block) -> List<Block> {
     .sorted_by(corner => (corner.x - from.x).abs() + (corner.y - from.y).abs())
     .map(corner => block.moved_to(corner))
     .filter(moved => tray.has_room(index, moved))
-}
-
-// Brings a block back over the tray, as far as its size allows.
-fn over_tray(tray: Tray, block: Block) -> Block {
-  corner = block.corner()
-  block.moved_to(Cell {
-    x: max(0, min(corner.x, tray.columns - block.width())),
-    y: max(0, min(corner.y, tray.rows - block.height())),
-  })
 }

@@ -108,3 +108,12 @@ pub fn Tray.with_another(self, block: Block) -> Tray? {
 pub fn Tray.laid(self) -> List<Block> {
   @pieces.filter(piece => piece.place == :in_tray).map(piece => piece.block)
 }
+
+// Brings a block back over the tray, as far as its size allows.
+pub fn Tray.within_walls(self, block: Block) -> Block {
+  corner = block.corner()
+  block.moved_to(Cell {
+    x: max(0, min(corner.x, @columns - block.width())),
+    y: max(0, min(corner.y, @rows - block.height())),
+  })
+}

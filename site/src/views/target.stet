@@ -6,13 +6,26 @@ import ../picture/pen { fresh_pen, pixel_width }
 import ../picture/sheet { Grid }
 import ../play
 
-fn paint(canvas: HTMLCanvasElement) {
-  pen = fresh_pen(canvas, pixel_width(canvas))
-  draw_paper(pen, "#f1e5c8")
-  draw_grid(pen, Grid(play.game.tray))
-  draw_filings(pen, settle(sprinkle(1), play.game.card.answer))
-}
-
 pub view Target() {
-  <canvas id="card" role="img" aria-label="The card" on.mount={paint(element)}></canvas>
+  var pixels = 1
+  var filings = settle(sprinkle(0), play.game.card.answer)
+
+  task paint {
+    restart on @pixels
+
+    _ = await Window.next_frame()
+    pen = fresh_pen("card", @pixels)
+    draw_paper(pen, "#f1e5c8")
+    draw_grid(pen, Grid(play.game.tray))
+    draw_filings(pen, @filings)
+  }
+
+  <div
+    class="layers target"
+    role="img"
+    aria-label="The card"
+    on.mount={ResizeObserver(_ => @pixels = pixel_width(element)).observe(element)}
+  >
+    <canvas id="card"></canvas>
+  </div>
 }

@@ -1,0 +1,74 @@
+// Where things are on the workbench, which is the sheet with a rack of blocks below it.
+import ../rules/block { Block, Cell }
+import ../rules/tray { Tray }
+import ./sheet { Grid, Vector, block_center, sheet_height, sheet_width }
+
+pub const bench_height = 600.0
+pub const rack_top = 492.0
+
+const largest_rack_cell = 30.0
+const rack_padding = 12.0
+
+// Where a block's middle is drawn, and how large its cells are there.
+pub data Station { center: Vector, cell_size: F64 }
+
+// A block that's being dragged, and where its middle is.
+pub data Carried { index: Int, center: Vector }
+
+// The width of a block's slot, in cells. It doesn't change when the block is turned.
+fn slot_width(block: Block) -> F64 { F64(max(block.width(), block.height())) + 0.7 }
+
+pub fn rack_station(tray: Tray, index: Int) -> Station {
+  widths = tray.pieces.map(piece => slot_width(piece.block))
+  fits_across = (sheet_width - rack_padding) / widths.sum()
+  fits_down = (bench_height - rack_top) / (widths.max() else panic("a card has blocks"))
+  cell_size = min(largest_rack_cell, min(fits_across, fits_down))
+  from_middle = widths[..index].sum() + (widths[index] - widths.sum()) / 2.0
+  x = sheet_width / 2.0 + from_middle * cell_size
+  Station { center: Vector { x, y: (rack_top + bench_height) / 2.0 }, cell_size }
+}
+
+pub fn tray_station(grid: Grid, block: Block) -> Station {
+  Station { center: grid.spot(block_center(block)), cell_size: grid.cell_size }
+}
+
+// The left and right edges of a block's slot on the rack.
+pub fn slot_edges(tray: Tray, index: Int) -> (F64, F64) {
+  station = rack_station(tray, index)
+  half = slot_width(tray.pieces[index].block) * station.cell_size / 2.0
+  (station.center.x - half, station.center.x + half)
+}
+
+pub fn is_on_sheet(spot: Vector) -> Bool {
+  0.0 <= spot.x < sheet_width and 0.0 <= spot.y < sheet_height
+}
+
+// The piece that a press here takes hold of. On the rack, its whole slot counts.
+pub fn piece_at(tray: Tray, spot: Vector) -> Int? {
+  if is_on_sheet(spot) {
+    cell = cell_holding(Grid(tray).cells_to(spot))
+    held = tray.pieces.find_where(piece => piece.place == :in_hand and piece.block.cells.has(cell))
+    return if held is none { tray.pieces.find_where(piece => piece.covers(cell)) } else { held }
+  }
+
+  for index, piece in tray.pieces {
+    (left, right) = slot_edges(tray, index)
+    if piece.place == :on_rack and left <= spot.x < right { return index }
+  }
+
+  none
+}
+
+fn cell_holding(cells: Vector) -> Cell {
+  Cell { x: cells.x.floor().to_int_clamped(), y: cells.y.floor().to_int_clamped() }
+}
+
+// The whole cells that a dragged block would drop onto, or none if it's off the sheet.
+pub fn landing(tray: Tray, carried: Carried) -> Block? {
+  if not is_on_sheet(carried.center) { return none }
+  block = tray.pieces[carried.index].block
+  shift = cell_holding(
+    Grid(tray).cells_to(carried.center) - block_center(block) + Vector { x: 0.5, y: 0.5 }
+  )
+  tray.within_walls(block.shifted(shift.x, shift.y))
+}
