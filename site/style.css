@@ -89,3 +89,24 @@ main h2 {
 }
 
 .bench { aspect-ratio: 1 }
+
+.toolbar {
+  display: flex;
+  flex-wrap: wrap;
+  gap: 0.4rem;
+  margin-top: 0.6rem;
+}
+
+.toolbar button {
+  flex: auto;
+  min-height: 2.75rem;
+  padding-inline: 0.65rem;
+}
+
+main button:not(.primary) {
+  border-color: #4b6762;
+  background: #2f4a46;
+  color: var(--chalk);
+}
+
+main button:not(.primary):hover:enabled { background: #3b5b56 }

@@ -1,14 +1,25 @@
 import icons { Icon }
+import widgets/shortcuts
+import widgets/tooltips
+import ./commands { shortcuts_for }
 import ./play
 import ./views/target { Target }
+import ./views/toolbar { BlockList, Toolbar }
 import ./views/workbench { Workbench }
 
 view Page() {
-  <div class="desk">
+  var listener = shortcuts.Listener()
+
+  fn press_key(event: KeyEvent) {
+    if @listener.press(event, shortcuts_for(play.game)) is some(command) { play.run(command) }
+  }
+
+  <div class="desk" on.keydown={press_key(event)}>
     <header>
       <h1><Icon name={icons.magnet}/>"Match the Iron Filings"</h1>
     </header>
     <Table key={play.game.card.id.code()}/>
+    <tooltips.Tooltips/>
   </div>
 }
 
@@ -22,6 +33,8 @@ view Table() {
     <section class="bench-side">
       <h2>"Your paper"</h2>
       <Workbench/>
+      <BlockList/>
+      <Toolbar/>
     </section>
     <section class="notes">
       <p>{play.game.card.tip}</p>

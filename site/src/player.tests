@@ -18,3 +18,10 @@ pub fn color(tab: BrowserTab, canvas: Str, x: Int, y: Int) -> TestColor {
 pub fn is_iron(color: TestColor) -> Bool { color.a > 200 and color.r < 60 }
 pub fn is_north(color: TestColor) -> Bool { color.r > color.b + 80 and color.r > color.g + 80 }
 pub fn is_south(color: TestColor) -> Bool { color.b > color.r + 80 }
+
+// Presses each of some keys, which have spaces between them.
+pub fn press(tab: BrowserTab, keys: Str) {
+  for key in keys.words() { tab.press(key) }
+}
+
+pub fn blocks(tab: BrowserTab) -> List<Text> { tab.texts(css("#blocks li")) }

@@ -1,0 +1,48 @@
+// The buttons under the workbench.
+import icons { Icon }
+import ../commands { Command, applies, keys_for }
+import ../play
+import ../words { describe_piece }
+
+pub view Toolbar() {
+  <div class="toolbar">
+    <Tool command={:twist(:turn)} label="Turn"><Icon name={icons.rotate_cw}/>"Turn"</Tool>
+    <Tool command={:twist(:flip)} label="Flip over">
+      <Icon name={icons.flip_horizontal_2}/>"Flip"
+    </Tool>
+    <Tool command={:twist(:swap_poles)} label="Swap poles">
+      <Icon name={icons.arrow_left_right}/>"Swap poles"
+    </Tool>
+    <Tool command={:undo} label="Undo"><Icon name={icons.undo_2}/></Tool>
+    <Tool command={:empty_tray} label="Empty the tray"><Icon name={icons.eraser}/></Tool>
+  </div>
+}
+
+view Tool(command: Command, label: Str, children: view()) {
+  <button
+    aria-label={label}
+    data-tip={label}
+    disabled={not applies(command, play.game)}
+    on.click={play.run(command)}
+  >
+    children()
+  </button>
+}
+
+// This gives a screen reader what the canvas shows. The number keys do the same job, so Tab skips
+// it.
+pub view BlockList() {
+  <ol class="sr-only" id="blocks" aria-label="Blocks" aria-live="polite">
+    for index, piece in play.game.tray.pieces key index {
+      <li>
+        <button
+          tabindex="-1"
+          aria-pressed={play.game.selected == index}
+          on.click={play.run(:choose(index))}
+        >
+          {describe_piece(piece)}
+        </button>
+      </li>
+    }
+  </ol>
+}
