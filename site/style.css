@@ -88,7 +88,13 @@ main h2 {
   box-shadow: 0 6px 20px rgb(0 0 0 / 0.35);
 }
 
-.bench { aspect-ratio: 1 }
+.bench {
+  aspect-ratio: 1;
+  cursor: pointer;
+  touch-action: none;
+  user-select: none;
+  -webkit-tap-highlight-color: transparent;
+}
 
 .toolbar {
   display: flex;

@@ -6,6 +6,7 @@ import ./play
 import ./views/target { Target }
 import ./views/toolbar { BlockList, Toolbar }
 import ./views/workbench { Workbench }
+import ./words { guidance }
 
 view Page() {
   var listener = shortcuts.Listener()
@@ -38,6 +39,7 @@ view Table() {
     </section>
     <section class="notes">
       <p>{play.game.card.tip}</p>
+      <p id="status" role="status">{guidance(play.game, play.was_refused)}</p>
     </section>
   </main>
 }

@@ -1,5 +1,6 @@
-// What the buttons and keys can ask for, and when each of them applies.
+// What the buttons, keys and pointer can ask for, and when each of them applies.
 import widgets/shortcuts
+import ./rules/block { Cell }
 import ./rules/game { Game, Twist }
 
 pub table Direction | x: Int | y: Int {
@@ -14,6 +15,7 @@ pub type Command =
   | let_go
   | twist(Twist)
   | nudge(Direction)
+  | lay_at(Cell)
   | take_out
   | reverse_every_pole
   | empty_tray
@@ -30,12 +32,13 @@ pub table keys_for(command: Command) -> Text {
   :reverse_every_pole => "shift+s"
   :empty_tray         => "shift+backspace"
   :undo               => "mod+z"
+  :lay_at(_)          => ""
 }
 
 pub fn applies(command: Command, game: Game) -> Bool {
   match command {
     :choose(_) => true
-    :let_go | :twist(_) | :nudge(_) | :take_out => game.selected is not none
+    :let_go | :twist(_) | :nudge(_) | :lay_at(_) | :take_out => game.selected is not none
     :reverse_every_pole | :empty_tray => not game.tray.laid().is_empty()
     :undo => game.can_undo()
   }
@@ -52,15 +55,19 @@ pub fn shortcuts_for(game: Game) -> List<shortcuts.Command<Command>> {
     .map(id => shortcuts.Command { id, label: "", keys: keys_for(id) })
 }
 
-pub fn carry_out(command: Command, edit game: Game) {
+// Returns false if there was no room to lay a block.
+pub fn carry_out(command: Command, edit game: Game) -> Bool {
   match command {
     :choose(index) => game.select(index)
     :let_go => game.select(none)
     :twist(twist) => game.twist(twist)
     :nudge(direction) => game.nudge(direction.x, direction.y)
+    :lay_at(corner) => return game.lay_at(corner)
     :take_out => game.take_out()
     :reverse_every_pole => game.reverse_every_pole()
     :empty_tray => game.empty_tray()
     :undo => game.undo()
   }
+
+  true
 }

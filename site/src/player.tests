@@ -25,3 +25,18 @@ pub fn press(tab: BrowserTab, keys: Str) {
 }
 
 pub fn blocks(tab: BrowserTab) -> List<Text> { tab.texts(css("#blocks li")) }
+
+pub fn status(tab: BrowserTab) -> Text { tab.texts(css("#status"))[0] }
+
+pub fn point_at(tab: BrowserTab, x: Int, y: Int) {
+  tab.point_at(css(".bench"), F64(x) * scale(tab, ".bench"), F64(y) * scale(tab, ".bench"))
+}
+
+pub fn click_at(tab: BrowserTab, x: Int, y: Int) { drag(tab, (x, y), (x, y)) }
+
+pub fn drag(tab: BrowserTab, from: (Int, Int), to: (Int, Int)) {
+  point_at(tab, from.0, from.1)
+  tab.pointer_down()
+  point_at(tab, to.0, to.1)
+  tab.pointer_up()
+}

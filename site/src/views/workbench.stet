@@ -3,25 +3,30 @@ import browser
 import ../picture/bench { bench_height }
 import ../picture/pen { fresh_pen, pixel_width }
 import ../picture/scene { Scene }
+import ../picture/sheet { Vector, sheet_width }
 import ../play
 
 const longest_frame_ms = 50.0
 
+fn spot_of(event: PointerEvent) -> Vector {
+  Vector { x: event.x, y: event.y } * (sheet_width / event.width)
+}
+
 pub view Workbench() {
   var pixels = 1
-  var scene = Scene(play.game, none)
+  var scene = Scene(play.game, play.carried)
   var last_frame = 0.0
 
   task animate {
-    restart on play.game.tray, play.game.selected, @pixels
+    restart on play.game.tray, play.game.selected, play.carried, @pixels
 
-    goal = Scene(play.game, none)
+    goal = Scene(play.game, play.carried)
     loop {
       now = await Window.next_frame()
       @scene.follow(goal, min(now - @last_frame, longest_frame_ms) / 1000.0)
       @last_frame = now
-      @scene.draw_under(fresh_pen("tray", @pixels, height: bench_height), play.game, none)
-      @scene.draw_over(fresh_pen("hand", @pixels, height: bench_height), play.game, none)
+      @scene.draw_under(fresh_pen("tray", @pixels, height: bench_height), play.game, play.carried)
+      @scene.draw_over(fresh_pen("hand", @pixels, height: bench_height), play.game, play.carried)
       if @scene == goal { return }
     }
   }
@@ -31,6 +36,10 @@ pub view Workbench() {
     role="img"
     aria-label="Your paper, with the tray beneath it"
     on.mount={ResizeObserver(_ => @pixels = pixel_width(element)).observe(element)}
+    on.pointerdown={if event.button == 0 { play.pointer_down(event.id, spot_of(event)) }}
+    on.pointermove={play.pointer_move(event.id, spot_of(event))}
+    on.pointerup={play.pointer_up(event.id)}
+    on.pointercancel={play.pointer_cancel(event.id)}
   >
     <canvas id="tray"></canvas>
     <canvas id="hand"></canvas>

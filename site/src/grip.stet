@@ -1,0 +1,49 @@
+// A press on the workbench, from when the pointer goes down until it lifts.
+import ./commands { Command }
+import ./picture/bench { Carried, is_on_sheet, landing, piece_at, tray_station }
+import ./picture/sheet { Grid, Vector }
+import ./rules/game { Game }
+
+// A press that wanders less than this is a click.
+const least_drag = 10.0
+
+pub type Grip {
+  pub readonly pointer: Int,
+  pub readonly piece: Int?,
+  was_selected: Bool,
+  start: Vector,
+  spot: Vector,
+  // From the pointer to the block's middle.
+  reach: Vector = Vector {},
+  is_dragging: Bool = false,
+}
+
+pub fn Grip.new(game: Game, pointer: Int, spot: Vector) -> Grip {
+  piece = piece_at(game.tray, spot)
+  var grip = Grip { pointer, piece, was_selected: piece == game.selected, start: spot, spot }
+  if piece is some(index) and is_on_sheet(spot) {
+    grip.reach = tray_station(Grid(game.tray), game.tray.pieces[index].block).center - spot
+  }
+
+  grip
+}
+
+pub fn Grip.move_to(edit self, spot: Vector) {
+  @spot = spot
+  if (spot - @start).length() >= least_drag { @is_dragging = true }
+}
+
+pub fn Grip.carried(self) -> Carried? {
+  if @is_dragging { Carried { index: try @piece, center: @spot + @reach } } else { none }
+}
+
+// What letting go now would do. Until then no block moves, so an interrupted drag leaves no trace.
+pub fn Grip.outcome(self, game: Game) -> Command? {
+  if @carried() is some(carried) {
+    block = landing(game.tray, carried) else return :take_out
+    return :lay_at(block.corner())
+  }
+
+  if @piece is none { return :let_go }
+  if @was_selected { :twist(:turn) } else { none }
+}

@@ -1,0 +1,76 @@
+import test_tabs { css, wait }
+import ./player { blocks, click_at, color, drag, is_north, open, point_at, press, status }
+
+with test_tabs
+
+// The second card's bars are on the rack at 245 and 355, and its rows are at 120, 240 and 360.
+const top_bar = "bar, north at A1, south at C1"
+
+test "a block is dragged into the tray, along it and out again" {
+  tab = open("/?card=2")
+  drag(tab, (355, 545), (320, 140))
+  expect blocks(tab) == ["bar, on the rack", top_bar]
+  drag(tab, (420, 170), (420, 310))
+  expect blocks(tab)[1] == "bar, north at A2, south at C2"
+  drag(tab, (300, 240), (100, 550))
+  expect blocks(tab)[1] == "bar, on the rack"
+}
+
+test "a block that's dropped on another goes back, and the page says why" {
+  tab = open("/?card=2")
+  drag(tab, (245, 545), (300, 120))
+  drag(tab, (355, 545), (300, 130))
+  expect blocks(tab) == [top_bar, "bar, on the rack"]
+  expect status(tab).starts_with("There's no room")
+  drag(tab, (355, 545), (300, 360))
+  expect not status(tab).starts_with("There's no room")
+}
+
+test "one click chooses a block, and a second turns it" {
+  tab = open("/")
+  drag(tab, (300, 545), (300, 240))
+  press(tab, "escape")
+  click_at(tab, 300, 240)
+  expect blocks(tab) == ["bar, north at A2, south at C2"]
+  click_at(tab, 300, 240)
+  expect blocks(tab) == ["bar, north at B1, south at B3"]
+}
+
+test "a block follows the pointer, and can be turned on the way" {
+  tab = open("/")
+  point_at(tab, 300, 545)
+  tab.pointer_down()
+  point_at(tab, 420, 240)
+  press(tab, "r")
+  wait(1s)
+  expect is_north(color(tab, "#hand", 460, 120))
+  tab.pointer_up()
+  expect blocks(tab) == ["bar, north at C1, south at C3"]
+}
+
+test "Escape, or choosing another block, calls off a drag" {
+  tab = open("/?card=2")
+  point_at(tab, 245, 545)
+  tab.pointer_down()
+  point_at(tab, 300, 120)
+  press(tab, each("escape", "2"))
+  tab.pointer_up()
+  expect blocks(tab) == ["bar, on the rack", "bar, on the rack"]
+}
+
+test "an interrupted touch moves nothing, and a second finger is ignored" {
+  tab = open("/?card=2")
+  bench = css(".bench")
+  tab.finger_down(bench, 245.0, 545.0)
+  tab.finger_move(bench, 300.0, 360.0)
+  tab.cancel_touch()
+  expect blocks(tab) == ["bar, on the rack", "bar, on the rack"]
+
+  tab.finger_down(bench, 245.0, 545.0)
+  tab.finger_move(bench, 300.0, 120.0)
+  tab.finger_down(bench, 355.0, 545.0, finger: 2)
+  tab.finger_move(bench, 300.0, 360.0, finger: 2)
+  tab.finger_up(finger: 2)
+  tab.finger_up()
+  expect blocks(tab) == [top_bar, "bar, on the rack"]
+}
