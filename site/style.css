@@ -51,10 +51,18 @@ main {
 }
 
 main h2 {
+  display: flex;
+  align-items: baseline;
+  justify-content: space-between;
   margin: 0 0 0.4rem;
   font-family: var(--font-heading);
   font-size: 1.15rem;
   line-height: 1.5rem;
+}
+
+main h2 small {
+  color: var(--faint);
+  font: 0.85rem var(--font-sans);
 }
 
 .card-side { grid-area: card }
@@ -71,6 +79,49 @@ main h2 {
 }
 
 .notes p { margin: 0 }
+.notes.won { box-shadow: inset 0 0 0 1.5px var(--good) }
+.notes.won #gap { color: var(--good) }
+.tip { color: var(--faint) }
+#status { font-size: 1rem; line-height: 1.4 }
+
+.gauge {
+  display: flex;
+  align-items: center;
+  gap: 0.25rem 0.9rem;
+}
+
+.gauge strong {
+  min-width: 6rem;
+  font: bold 1.25rem var(--font-heading);
+}
+
+.gauge span { color: var(--good); font-size: 0.8rem }
+.gauge.stale :is(strong, .needle) { opacity: 0.6 }
+
+.track {
+  position: relative;
+  flex: 1 0 4rem;
+  height: 8px;
+  border-radius: 4px;
+  background: linear-gradient(to right, #b99a4a 20%, #a8442f);
+}
+
+.margin {
+  height: 100%;
+  border-radius: 4px 0 0 4px;
+  background: var(--good);
+}
+
+.needle {
+  position: absolute;
+  inset-block: -6px;
+  width: 4px;
+  margin-left: -2px;
+  border-radius: 2px;
+  background: var(--chalk);
+  box-shadow: 0 0 0 2px var(--recess);
+  transition: left 0.9s ease-out;
+}
 
 /* A drawing is a stack of canvases, so that each can be repainted by itself. */
 .layers { position: relative }
@@ -87,6 +138,29 @@ main h2 {
   border-radius: 6px;
   box-shadow: 0 6px 20px rgb(0 0 0 / 0.35);
 }
+
+.stamp {
+  position: absolute;
+  right: 4%;
+  bottom: 6%;
+  padding: 0.2em 0.7em;
+  border: 5px double;
+  border-radius: 8px;
+  background: rgb(245 236 212 / 0.92);
+  color: #17724c;
+  font: bold 1.5rem var(--font-heading);
+  font-variant: small-caps;
+  letter-spacing: 0.1em;
+  rotate: -7deg;
+  animation: stamp 0.3s 0.8s ease-in backwards;
+}
+
+@keyframes stamp {
+  from { scale: 2.4; opacity: 0 }
+}
+
+#filings { transition: opacity 0.25s }
+#filings.faint { opacity: 0.25 }
 
 .bench {
   aspect-ratio: 1;
@@ -116,3 +190,8 @@ main button:not(.primary) {
 }
 
 main button:not(.primary):hover:enabled { background: #3b5b56 }
+
+@media (prefers-reduced-motion: reduce) {
+  .stamp { animation: none }
+  .needle { transition: none }
+}

@@ -3,10 +3,10 @@ import widgets/shortcuts
 import widgets/tooltips
 import ./commands { shortcuts_for }
 import ./play
+import ./views/notes { Notes }
 import ./views/target { Target }
 import ./views/toolbar { BlockList, Toolbar }
 import ./views/workbench { Workbench }
-import ./words { guidance }
 
 view Page() {
   var listener = shortcuts.Listener()
@@ -32,14 +32,11 @@ view Table() {
       <Target/>
     </section>
     <section class="bench-side">
-      <h2>"Your paper"</h2>
+      <h2>"Your paper " <small id="taps">{play.game.taps.with_noun("tap", "taps")}</small></h2>
       <Workbench/>
       <BlockList/>
       <Toolbar/>
     </section>
-    <section class="notes">
-      <p>{play.game.card.tip}</p>
-      <p id="status" role="status">{guidance(play.game, play.was_refused)}</p>
-    </section>
+    <Notes/>
   </main>
 }

@@ -20,6 +20,7 @@ pub type Command =
   | reverse_every_pole
   | empty_tray
   | undo
+  | tap
 
 pub table keys_for(command: Command) -> Text {
   :choose(index)      => "{index + 1}"
@@ -32,12 +33,13 @@ pub table keys_for(command: Command) -> Text {
   :reverse_every_pole => "shift+s"
   :empty_tray         => "shift+backspace"
   :undo               => "mod+z"
+  :tap                => "t"
   :lay_at(_)          => ""
 }
 
 pub fn applies(command: Command, game: Game) -> Bool {
   match command {
-    :choose(_) => true
+    :choose(_) | :tap => true
     :let_go | :twist(_) | :nudge(_) | :lay_at(_) | :take_out => game.selected is not none
     :reverse_every_pole | :empty_tray => not game.tray.laid().is_empty()
     :undo => game.can_undo()
@@ -46,7 +48,7 @@ pub fn applies(command: Command, game: Game) -> Bool {
 
 // The keys that do something now. The rest are left to the browser, so that the arrows can scroll.
 pub fn shortcuts_for(game: Game) -> List<shortcuts.Command<Command>> {
-  var all: List<Command> = [:let_go, :take_out, :reverse_every_pole, :empty_tray, :undo]
+  var all: List<Command> = [:let_go, :take_out, :reverse_every_pole, :empty_tray, :undo, :tap]
   for index in 0..game.tray.pieces.size { all.push(:choose(index)) }
   for twist in Twist.all { all.push(:twist(twist)) }
   for direction in Direction.all { all.push(:nudge(direction)) }
@@ -67,6 +69,7 @@ pub fn carry_out(command: Command, edit game: Game) -> Bool {
     :reverse_every_pole => game.reverse_every_pole()
     :empty_tray => game.empty_tray()
     :undo => game.undo()
+    :tap => game.tap()
   }
 
   true

@@ -44,6 +44,10 @@ pub fn Grip.outcome(self, game: Game) -> Command? {
     return :lay_at(block.corner())
   }
 
-  if @piece is none { return :let_go }
+  if @is_dragging { return none }
+  if @piece is none {
+    return if is_on_sheet(@spot) { :tap } else { :let_go }
+  }
+
   if @was_selected { :twist(:turn) } else { none }
 }

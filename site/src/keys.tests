@@ -1,5 +1,5 @@
 import test_tabs { wait }
-import ./player { blocks, color, is_north, is_south, open, press }
+import ./player { blocks, color, is_red, is_blue, open, press }
 
 with test_tabs
 
@@ -8,7 +8,7 @@ test "the keys lay a block, and it's drawn where the page says that it is" {
   press(tab, "1 r down right")
   expect blocks(tab) == ["bar, north at B1, south at B3"]
   wait(1s)
-  expect is_north(color(tab, "#tray", 340, 120)) and is_south(color(tab, "#tray", 340, 360))
+  expect is_red(color(tab, "#tray", 340, 120)) and is_blue(color(tab, "#tray", 340, 360))
   press(tab, "backspace")
   expect blocks(tab) == ["bar, on the rack"]
 }

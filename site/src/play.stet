@@ -10,6 +10,9 @@ pub var game = Game(Card(card_in_address()))
 pub var was_refused = false
 var press: Grip? = none
 
+// Every tap shakes the filings, even one that the game doesn't count.
+pub var knocks = 0
+
 pub live carried = @press?.carried()
 
 fn card_in_address() -> CardId { CardId.parse(router.query("card") else "") else :lesson(1) }
@@ -28,6 +31,7 @@ pub fn run(command: Command) {
   // A block can be twisted while it's carried, but anything else calls the drag off.
   if command is not :twist(_) { @press = none }
   @was_refused = not carry_out(command, edit @game)
+  if command == :tap { @knocks += 1 }
 }
 
 pub fn pointer_down(pointer: Int, spot: Vector) {

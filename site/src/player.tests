@@ -16,8 +16,8 @@ pub fn color(tab: BrowserTab, canvas: Str, x: Int, y: Int) -> TestColor {
 }
 
 pub fn is_iron(color: TestColor) -> Bool { color.a > 200 and color.r < 60 }
-pub fn is_north(color: TestColor) -> Bool { color.r > color.b + 80 and color.r > color.g + 80 }
-pub fn is_south(color: TestColor) -> Bool { color.b > color.r + 80 }
+pub fn is_red(color: TestColor) -> Bool { color.r > color.b + 80 and color.r > color.g + 80 }
+pub fn is_blue(color: TestColor) -> Bool { color.b > color.r + 80 }
 
 // Presses each of some keys, which have spaces between them.
 pub fn press(tab: BrowserTab, keys: Str) {

@@ -1,5 +1,5 @@
 import test_tabs { css, wait }
-import ./player { blocks, click_at, color, drag, is_north, open, point_at, press, status }
+import ./player { blocks, click_at, color, drag, is_red, open, point_at, press, status }
 
 with test_tabs
 
@@ -43,7 +43,7 @@ test "a block follows the pointer, and can be turned on the way" {
   point_at(tab, 420, 240)
   press(tab, "r")
   wait(1s)
-  expect is_north(color(tab, "#hand", 460, 120))
+  expect is_red(color(tab, "#hand", 460, 120))
   tab.pointer_up()
   expect blocks(tab) == ["bar, north at C1, south at C3"]
 }

@@ -11,12 +11,23 @@ pub fn describe_piece(piece: Piece) -> Text {
   }
 }
 
-// What the player could do next.
-pub fn guidance(game: Game, was_refused: Bool) -> Text {
+pub fn degrees(tenths: Int) -> Text { "{tenths / 10}.{tenths % 10}°" }
+
+pub fn report(game: Game, was_refused: Bool) -> Text {
   if was_refused {
     return "There's no room for it there. Blocks can't share a cell or cross the tray's wall."
   }
 
+  if game.held() is not none or game.tray.laid().is_empty() { return guidance(game) }
+  match game.verdict() {
+    some(:matched(_)) => "The filings match."
+    some(:missed(_, _)) => "The patterns differ most inside the ring."
+    none => guidance(game)
+  }
+}
+
+// What the player could do next.
+fn guidance(game: Game) -> Text {
   if game.held() is not none {
     return "It doesn't fit like this, so you're holding it above the tray. Turn it again, or move it."
   }

@@ -39,3 +39,5 @@ pub fn trace_line(pen: Pen, from: Vector, to: Vector) {
   pen.move_to(from.x, from.y)
   pen.line_to(to.x, to.y)
 }
+
+pub fn prefers_stillness() -> Bool { Window.matches_media("(prefers-reduced-motion: reduce)") }

@@ -3,13 +3,13 @@ import browser
 import ../rules/game { Game }
 import ./bench { Carried, landing, tray_station }
 import ./magnets { at_station, draw_block, draw_rack, draw_tray, fill_block }
+import ./marks { draw_ring }
 import ./paper { draw_grid, draw_paper }
 import ./pen { Pen }
 import ./sheet { Grid }
 import ./sprite { Sprite, approach }
 
 const paper_color = "250 246 236"
-const thinnest_veil = 0.1
 
 // `veil` is how much the paper hides the tray, from 0 to 1.
 pub data Scene { sprites: List<Sprite>, veil: F64 }
@@ -17,7 +17,13 @@ pub data Scene { sprites: List<Sprite>, veil: F64 }
 // The scene once everything has stopped moving.
 pub fn Scene.new(game: Game, carried: Carried?) -> Scene {
   sprites = List.filled_by(game.tray.pieces.size, index => Sprite(game.tray, index, carried))
-  Scene { sprites, veil: thinnest_veil }
+  Scene { sprites, veil: veil_for(game) }
+}
+
+// The paper is like tracing paper while blocks are moved, and a match lets them glow through it.
+fn veil_for(game: Game) -> F64 {
+  if not game.is_showing_pattern() or game.tray.laid().is_empty() { return 0.1 }
+  if game.verdict() is some(:matched(_)) { 0.58 } else { 0.88 }
 }
 
 pub fn Scene.follow(edit self, goal: Scene, seconds: F64) {
@@ -39,6 +45,7 @@ pub fn Scene.draw_under(self, pen: Pen, game: Game, carried: Carried?) {
 }
 
 pub fn Scene.draw_over(self, pen: Pen, game: Game, carried: Carried?) {
+  draw_ring(pen, game)
   if carried is some(dragged) { draw_landing(pen, game, dragged) }
   sprite = @sprites[raised(game, carried) else return]
   pen.global_alpha = 0.85

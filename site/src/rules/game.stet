@@ -33,6 +33,9 @@ pub fn Game.verdict(self) -> Verdict? {
   if settled.tray.laid() == @tray.laid() { settled.verdict } else { none }
 }
 
+// From a tap until the player next reaches for a block.
+pub fn Game.is_showing_pattern(self) -> Bool { @selected is none and @verdict() is not none }
+
 // A hand holds one block, so one that's still in it goes back to the rack.
 pub fn Game.select(edit self, index: Int?) {
   if @held() is some(held) and index != held { @tray.put_on_rack(held, @tray.pieces[held].block) }

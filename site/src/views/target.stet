@@ -1,6 +1,7 @@
 // The card that the player is trying to match.
 import browser
 import ../picture/filings { settle, sprinkle }
+import ../picture/marks { draw_footprint, draw_ring }
 import ../picture/paper { draw_filings, draw_grid, draw_paper }
 import ../picture/pen { fresh_pen, pixel_width }
 import ../picture/sheet { Grid }
@@ -20,6 +21,15 @@ pub view Target() {
     draw_filings(pen, @filings)
   }
 
+  task mark {
+    restart on play.game.tray, play.game.selected, play.knocks, play.carried, @pixels
+
+    _ = await Window.next_frame()
+    pen = fresh_pen("card-marks", @pixels)
+    draw_footprint(pen, play.game, play.carried)
+    draw_ring(pen, play.game)
+  }
+
   <div
     class="layers target"
     role="img"
@@ -27,5 +37,7 @@ pub view Target() {
     on.mount={ResizeObserver(_ => @pixels = pixel_width(element)).observe(element)}
   >
     <canvas id="card"></canvas>
+    <canvas id="card-marks"></canvas>
+    if play.game.is_won { <div class="stamp">"Matched"</div> }
   </div>
 }

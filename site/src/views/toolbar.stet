@@ -15,6 +15,9 @@ pub view Toolbar() {
     </Tool>
     <Tool command={:undo} label="Undo"><Icon name={icons.undo_2}/></Tool>
     <Tool command={:empty_tray} label="Empty the tray"><Icon name={icons.eraser}/></Tool>
+    <button class="primary" on.click={play.run(:tap)}>
+      <Icon name={icons.pointer}/>"Tap the paper"
+    </button>
   </div>
 }
 

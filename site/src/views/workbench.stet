@@ -1,10 +1,11 @@
 // The player's tray, with its paper and its rack.
 import browser
 import ../picture/bench { bench_height }
-import ../picture/pen { fresh_pen, pixel_width }
+import ../picture/pen { fresh_pen, pixel_width, prefers_stillness }
 import ../picture/scene { Scene }
 import ../picture/sheet { Vector, sheet_width }
 import ../play
+import ./loose_filings { LooseFilings }
 
 const longest_frame_ms = 50.0
 
@@ -18,12 +19,13 @@ pub view Workbench() {
   var last_frame = 0.0
 
   task animate {
-    restart on play.game.tray, play.game.selected, play.carried, @pixels
+    restart on play.game.tray, play.game.selected, play.knocks, play.carried, @pixels
 
     goal = Scene(play.game, play.carried)
     loop {
       now = await Window.next_frame()
       @scene.follow(goal, min(now - @last_frame, longest_frame_ms) / 1000.0)
+      if prefers_stillness() { @scene = copy goal }
       @last_frame = now
       @scene.draw_under(fresh_pen("tray", @pixels, height: bench_height), play.game, play.carried)
       @scene.draw_over(fresh_pen("hand", @pixels, height: bench_height), play.game, play.carried)
@@ -42,6 +44,7 @@ pub view Workbench() {
     on.pointercancel={play.pointer_cancel(event.id)}
   >
     <canvas id="tray"></canvas>
+    <LooseFilings pixels={@pixels}/>
     <canvas id="hand"></canvas>
   </div>
 }

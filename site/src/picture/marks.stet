@@ -1,0 +1,51 @@
+// The marks that tie the card to the player's paper.
+import browser
+import math { tau }
+import ../rules/field { units_per_cell }
+import ../rules/game { Game }
+import ../rules/pattern { ring_radius }
+import ../rules/block { Block }
+import ./bench { Carried, landing, tray_station }
+import ./magnets { at_station, fill_block }
+import ./pen { Pen }
+import ./sheet { Grid, Vector, cell_center }
+
+// Circles the region that differed most at the last tap. It's dashed if blocks have moved since.
+pub fn draw_ring(pen: Pen, game: Game) {
+  some(:missed(_, center)) = game.settled?.verdict else return
+  grid = Grid(game.tray)
+  radius = grid.cell_size * F64(ring_radius) / F64(units_per_cell)
+  pen.save()
+  if game.verdict() is none { pen.set_line_dash([12, 9]) }
+  stroke_circle(pen, grid.spot_of(center), radius, 9.0, "rgb(255 250 240 / 0.85)")
+  stroke_circle(pen, grid.spot_of(center), radius, 4.5, "#e0361f")
+  pen.restore()
+}
+
+// Shows on the card where the chosen block lies, or would land, so that its poles can be lined up.
+pub fn draw_footprint(pen: Pen, game: Game, carried: Carried?) {
+  block = footprint(game, carried) else return
+  grid = Grid(game.tray)
+  at_station(
+    pen,
+    tray_station(grid, block),
+    () => fill_block(pen, block, 5.0, "rgb(255 176 20 / 0.27)"),
+  )
+  for pole in [block.north, block.south] {
+    stroke_circle(pen, grid.spot(cell_center(pole)), 0.27 * grid.cell_size, 3.0, "#d98200")
+  }
+}
+
+fn footprint(game: Game, carried: Carried?) -> Block? {
+  if carried is some(dragged) { return landing(game.tray, dragged) }
+  piece = try game.selected_piece()
+  if piece.place == :in_tray { piece.block } else { none }
+}
+
+fn stroke_circle(pen: Pen, center: Vector, radius: F64, thickness: F64, color: Str) {
+  pen.begin_path()
+  pen.arc(center.x, center.y, radius, 0, tau)
+  pen.line_width = thickness
+  pen.stroke_style = color
+  pen.stroke()
+}

@@ -1,0 +1,57 @@
+import test_tabs { css, wait }
+import ./player { blocks, click_at, color, drag, is_iron, is_red, open, press, status }
+
+with test_tabs
+
+// This lays the second card's bars on the right cells, but pointing the same way.
+const parallel_bars = "1 down 2 down down"
+
+test "the paper's edge, the button and the key all settle the filings over the player's poles" {
+  tab = open("/")
+  press(tab, "1 down down")
+  wait(500ms)
+  expect not is_iron(color(tab, "#filings", 180, 240))
+  match each(0..3) {
+    0 => click_at(tab, 50, 400)
+    1 => tab.click("Tap the paper")
+    else => press(tab, "t")
+  }
+
+  wait(1.5s)
+  expect is_iron(color(tab, "#filings", 180, 240)) and is_iron(color(tab, "#filings", 420, 240))
+  expect not is_iron(color(tab, "#filings", 300, 120))
+}
+
+test "a swipe across the paper isn't a tap" {
+  tab = open("/")
+  drag(tab, (50, 400), (50, 100))
+  expect tab.texts(css("#gap")) == ["No tap yet"]
+}
+
+// A separate program gave this gap, and a ring on B2. That is at (300, 240), and the radius is 90.
+test "a miss shows the gap, and is circled on both sheets" {
+  tab = open("/?card=2")
+  press(tab, "{parallel_bars} t")
+  wait(200ms)
+  expect tab.texts(css("#gap")) == ["19.9° off"]
+  expect tab.texts(css("#taps")) == ["1 tap"]
+  expect not tab.bounding_box(css(".needle")).overlaps(tab.bounding_box(css(".margin")))
+  for canvas in ["#card-marks", "#hand"] {
+    for (x, y) in [(210, 240), (390, 240), (300, 150)] { expect is_red(color(tab, canvas, x, y)) }
+  }
+}
+
+test "mending a miss wins and clears the ring, and reversing every pole still matches" {
+  tab = open("/?card=2")
+  press(tab, "{parallel_bars} t 2 s")
+  expect not tab.is_visible("Matched")
+  press(tab, "t")
+  wait(200ms)
+  expect tab.is_visible("Matched") and tab.texts(css("#gap")) == ["0.0° off"]
+  expect status(tab).starts_with("The filings match")
+  expect not is_red(color(tab, "#hand", 210, 240))
+
+  tab.click("Reverse every pole")
+  expect blocks(tab) == ["bar, north at C1, south at A1", "bar, north at A3, south at C3"]
+  expect tab.texts(css("#gap")) == ["0.0° off"] and tab.texts(css("#taps")) == ["2 taps"]
+}

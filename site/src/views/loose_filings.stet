@@ -1,0 +1,34 @@
+// The filings on the player's paper.
+import ../picture/filings { settle, sprinkle }
+import ../picture/paper { draw_filings }
+import ../picture/pen { fresh_pen, prefers_stillness }
+import ../picture/shiver { shiver, shiver_seconds }
+import ../play
+
+pub view LooseFilings(pixels: Int) {
+  var grains = sprinkle(1)
+  var shown = settle(@grains, play.game.tray)
+
+  task settle_down {
+    restart on play.knocks
+
+    after = settle(@grains, play.game.settled?.tray else return)
+    before = copy @shown
+    start = await Window.next_frame()
+    var seconds = 0.0
+    while seconds < shiver_seconds {
+      now = await Window.next_frame()
+      seconds = if prefers_stillness() { shiver_seconds } else { (now - start) / 1000.0 }
+      @shown = shiver(@grains, before, after, seconds)
+    }
+  }
+
+  task paint {
+    restart on @shown, pixels
+
+    await next_draw()
+    draw_filings(fresh_pen("filings", pixels), @shown)
+  }
+
+  <canvas id="filings" class.faint={not play.game.is_showing_pattern()}></canvas>
+}

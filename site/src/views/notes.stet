@@ -1,0 +1,46 @@
+// What the page has to say: the card's tip, how close the last tap came, and what to do next.
+import icons { Icon }
+import ../play
+import ../rules/pattern { margin_degrees }
+import ../words { degrees, report }
+
+pub view Notes() {
+  <section class="notes" class.won={play.game.verdict() is some(:matched(_))}>
+    <Gauge/>
+    <p id="status" role="status">{report(play.game, play.was_refused)}</p>
+    if play.game.is_won { <Onward/> } else { <p class="tip">{play.game.card.tip}</p> }
+  </section>
+}
+
+// How far along the gauge a gap is, as a percentage. The square root gives small gaps more room.
+fn along_gauge(tenths: Int) -> F64 { (100.0 * (F64(tenths) / 900.0).sqrt()).round_to(1) }
+
+view Gauge() {
+  live tenths = play.game.settled?.verdict.tenths()
+
+  <div class="gauge" class.stale={play.game.verdict() is none}>
+    <strong id="gap">
+      if @tenths is some(tenths) { "{degrees(tenths)} off" } else { "No tap yet" }
+    </strong>
+    <div class="track" aria-hidden="true">
+      <div class="margin" style.width="{along_gauge(margin_degrees * 10)}%"></div>
+      if @tenths is some(tenths) {
+        <div class="needle" style.left="{along_gauge(tenths)}%"></div>
+      }
+    </div>
+    <span>"Within {margin_degrees}° on average wins"</span>
+  </div>
+}
+
+view Onward() {
+  fn reverse_and_tap() {
+    play.run(:reverse_every_pole)
+    play.run(:tap)
+  }
+
+  <div class="row">
+    <button on.click={reverse_and_tap()}>
+      <Icon name={icons.arrow_left_right}/>"Reverse every pole"
+    </button>
+  </div>
+}
