@@ -55,3 +55,14 @@ test "mending a miss wins and clears the ring, and reversing every pole still ma
   expect blocks(tab) == ["bar, north at C1, south at A1", "bar, north at A3, south at C3"]
   expect tab.texts(css("#gap")) == ["0.0° off"] and tab.texts(css("#taps")) == ["2 taps"]
 }
+
+// The domino is right, and the hook needs flipping. A separate program gave this gap and ring.
+test "the ring and its clue are about the block that's wrong" {
+  tab = open("/?card=4")
+  press(tab, "2 down 1 r down right right right down t")
+  wait(200ms)
+  expect blocks(tab) == ["domino, north at D2, south at D3", "hook, north at A1, south at C2"]
+  expect tab.texts(css("#gap")) == ["36.7° off"]
+  expect is_red(color(tab, "#card-marks", 150, 180)) and is_red(color(tab, "#hand", 330, 180))
+  expect status(tab).ends_with("You have a pole at A1, where the card has no burst.")
+}

@@ -1,6 +1,7 @@
 // What the page says about a game.
+import ./rules/clue { Clue, nearest_clue }
 import ./rules/game { Game }
-import ./rules/tray { Piece }
+import ./rules/tray { Piece, Tray }
 
 pub fn describe_piece(piece: Piece) -> Text {
   block = piece.block
@@ -20,9 +21,31 @@ pub fn report(game: Game, was_refused: Bool) -> Text {
 
   if game.held() is not none or game.tray.laid().is_empty() { return guidance(game) }
   match game.verdict() {
-    some(:matched(_)) => "The filings match."
-    some(:missed(_, _)) => "The patterns differ most inside the ring."
+    some(:matched(_)) => "The filings match! {describe_win(game.card.answer, game.tray)}"
+    some(:missed(_, ring)) => {
+      clue = nearest_clue(game.card.answer, game.tray, ring)
+        else panic("the same poles give the same pattern")
+      "The ring marks the biggest difference. {explain(clue)}"
+    }
     none => guidance(game)
+  }
+}
+
+table explain(clue: Clue) -> Text {
+  :missing_pole(cell) => "On the card, lines burst out of {cell.label()}, so a pole belongs there."
+  :stray_pole(cell)   => "You have a pole at {cell.label()}, where the card has no burst."
+  :should_meet(a, b)  => "On the card, {a.label()} and {b.label()} attract. Yours are alike, and repel."
+  :should_repel(a, b) => "On the card, {a.label()} and {b.label()} repel. Yours are unlike, and attract."
+}
+
+fn describe_win(answer: Tray, tray: Tray) -> Str {
+  (theirs, yours) = (answer.laid(), tray.laid())
+  if not theirs.all(block => yours.any(other => Set.of(other.cells) == Set.of(block.cells))) {
+    "The card was made from a different packing, but yours draws the same pattern."
+  } else if theirs.all(block => yours.any(other => other.south == block.north)) {
+    "Every pole is the reverse of the card's, and filings can't tell the difference."
+  } else {
+    "You found the very packing that the card was made from."
   }
 }
 

@@ -25,14 +25,7 @@ fn fill(tray: Tray, edit rng: Rng) -> Tray? {
 }
 
 fn first_empty_cell(tray: Tray) -> Cell? {
-  for y in 0..tray.rows {
-    for x in 0..tray.columns {
-      cell = Cell { x, y }
-      if not tray.pieces.any(piece => piece.covers(cell)) { return cell }
-    }
-  }
-
-  none
+  tray.cells().first_where(cell => not tray.pieces.any(piece => piece.covers(cell)))
 }
 
 fn shuffled_poses(shape: Shape, edit rng: Rng) -> List<Block> {

@@ -126,8 +126,7 @@ fn Game.put_on_rack(edit self, index: Int, block: Block) {
 // Every position in which the tray has room for this block, nearest first.
 fn openings(tray: Tray, index: Int, block: Block) -> List<Block> {
   from = block.corner()
-  List
-    .filled_by(tray.columns * tray.rows, i => Cell { x: i % tray.columns, y: i / tray.columns })
+  tray.cells()
     .sorted_by(corner => (corner.x - from.x).abs() + (corner.y - from.y).abs())
     .map(corner => block.moved_to(corner))
     .filter(moved => tray.has_room(index, moved))

@@ -33,12 +33,17 @@ pub fn Tray.new(columns: Int, rows: Int, blocks: [Block]) -> Tray {
   Tray { columns, rows, pieces: blocks.map(block => Piece { block, place: :on_rack }) }
 }
 
-pub fn Tray.has_cell(self, cell: Cell) -> Bool { 0 <= cell.x < @columns and 0 <= cell.y < @rows }
+// Every cell, in reading order.
+pub fn Tray.cells(self) -> List<Cell> {
+  List.filled_by(@columns * @rows, i => Cell { x: i % @columns, y: i / @columns })
+}
+
+fn Tray.has_cell(self, cell: Cell) -> Bool { 0 <= cell.x < @columns and 0 <= cell.y < @rows }
 
 pub fn Piece.covers(self, cell: Cell) -> Bool { @place == :in_tray and @block.cells.has(cell) }
 
 // Whether the piece at `index` could have this cell. It may be lying there already.
-pub fn Tray.is_free_for(self, index: Int, cell: Cell) -> Bool {
+fn Tray.is_free_for(self, index: Int, cell: Cell) -> Bool {
   for other, piece in @pieces {
     if other != index and piece.covers(cell) { return false }
   }
