@@ -183,13 +183,49 @@ main h2 small {
   padding-inline: 0.65rem;
 }
 
-main button:not(.primary) {
+button:not(.primary, .ghost, .plain) {
   border-color: #4b6762;
   background: #2f4a46;
   color: var(--chalk);
 }
 
-main button:not(.primary):hover:enabled { background: #3b5b56 }
+button:not(.primary):hover:enabled { background: #3b5b56 }
+
+dialog {
+  border-color: #4b6762;
+  background: var(--felt);
+  color: var(--chalk);
+}
+
+dialog header {
+  display: flex;
+  align-items: center;
+  justify-content: space-between;
+}
+
+dialog h2 { font: bold 1.35rem var(--font-heading) }
+
+.deck { width: min(46rem, 100vw - 1.5rem); max-width: none }
+
+.thumbnails {
+  display: grid;
+  grid-template-columns: repeat(auto-fill, minmax(8.75rem, 1fr));
+  gap: 0.25rem;
+}
+
+.thumbnail {
+  display: flex;
+  flex-direction: column;
+  align-items: start;
+  gap: 0.1rem;
+  padding: 0.4rem;
+  border-radius: 8px;
+}
+
+.thumbnail canvas { width: 100%; aspect-ratio: 600 / 480 }
+.thumbnail[aria-current="true"] { box-shadow: inset 0 0 0 2px var(--brass) }
+.thumbnail small { color: var(--faint) }
+.thumbnail .matched { color: var(--good) }
 
 @media (prefers-reduced-motion: reduce) {
   .stamp { animation: none }

@@ -3,13 +3,17 @@ import widgets/shortcuts
 import widgets/tooltips
 import ./commands { shortcuts_for }
 import ./play
+import ./rules/course { lessons }
+import ./views/deck { Deck }
 import ./views/notes { Notes }
 import ./views/target { Target }
 import ./views/toolbar { BlockList, Toolbar }
 import ./views/workbench { Workbench }
+import ./words { describe_card }
 
 view Page() {
   var listener = shortcuts.Listener()
+  var is_choosing = false
 
   fn press_key(event: KeyEvent) {
     if @listener.press(event, shortcuts_for(play.game)) is some(command) { play.run(command) }
@@ -18,8 +22,12 @@ view Page() {
   <div class="desk" on.keydown={press_key(event)}>
     <header>
       <h1><Icon name={icons.magnet}/>"Match the Iron Filings"</h1>
+      <button class="ghost" on.click={@is_choosing = true}>
+        <Icon name={icons.layout_grid}/>"Cards {play.scores.lessons_matched()}/{lessons.size}"
+      </button>
     </header>
-    <Table key={play.game.card.id.code()}/>
+    <Table key={play.round}/>
+    if @is_choosing { <Deck on.close={@is_choosing = false}/> }
     <tooltips.Tooltips/>
   </div>
 }
@@ -28,7 +36,7 @@ view Page() {
 view Table() {
   <main>
     <section class="card-side">
-      <h2>{play.game.card.title}</h2>
+      <h2>"{play.game.card.title} " <small>{describe_card(play.game.card.id)}</small></h2>
       <Target/>
     </section>
     <section class="bench-side">

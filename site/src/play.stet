@@ -1,12 +1,21 @@
 // The game that's on the table. The page's address says which card it's for.
 import router
+import storage
 import ./commands { Command, carry_out }
 import ./grip { Grip }
 import ./picture/sheet { Vector }
-import ./rules/card { Card, CardId }
+import ./rules/card { Card, CardId, TraySize }
+import ./rules/course { lessons }
 import ./rules/game { Game }
+import ./rules/scores { Scores }
+
+const deals_per_size = 100_000
+
+live saved_scores = storage.slot("scores", Scores())
+pub live scores = @saved_scores.value
 
 pub var game = Game(Card(card_in_address()))
+pub var round = 0
 pub var was_refused = false
 var press: Grip? = none
 
@@ -15,24 +24,54 @@ pub var knocks = 0
 
 pub live carried = @press?.carried()
 
-fn card_in_address() -> CardId { CardId.parse(router.query("card") else "") else :lesson(1) }
+fn card_in_address() -> CardId {
+  CardId.parse(router.query("card") else "") else @scores.first_unmatched() else :lesson(1)
+}
 
 task follow_address {
   restart on router.url
 
   id = card_in_address()
-  if id == @game.card.id { return }
+  if id != @game.card.id { start(id) }
+  if router.query("card") != id.code() { router.replace("?card={id.code()}") }
+}
+
+fn start(id: CardId) {
   @game = Game(Card(id))
+  @round += 1
   @was_refused = false
   @press = none
 }
 
+// The card that's already on the table is only started again if it has been won.
+pub fn open(id: CardId) {
+  if id != @game.card.id {
+    router.push("?card={id.code()}")
+  } else if @game.is_won {
+    start(id)
+  }
+}
+
+pub fn open_next() {
+  open(match @game.card.id {
+    :lesson(number) if number < lessons.size => :lesson(number + 1)
+    :lesson(_) => new_deal(:large)
+    :dealt(size, _) => new_deal(size)
+  })
+}
+
+pub fn new_deal(size: TraySize) -> CardId { :dealt(size, u32(Random.below(deals_per_size))) }
+
 pub fn run(command: Command) {
   // A block can be twisted while it's carried, but anything else calls the drag off.
   if command is not :twist(_) { @press = none }
+  was_won = @game.is_won
   @was_refused = not carry_out(command, edit @game)
   if command == :tap { @knocks += 1 }
+  if @game.is_won and not was_won { save_win(@game.card.id, @game.taps) }
 }
+
+fn save_win(id: CardId, taps: Int) { @saved_scores.change(it => it.record(id, taps)) }
 
 pub fn pointer_down(pointer: Int, spot: Vector) {
   if @press is some(other) and other.pointer != pointer { return }

@@ -1,7 +1,14 @@
 // What the page says about a game.
+import ./rules/card { CardId }
 import ./rules/clue { Clue, nearest_clue }
+import ./rules/course { lessons }
 import ./rules/game { Game }
 import ./rules/tray { Piece, Tray }
+
+pub table describe_card(id: CardId) -> Text {
+  :lesson(number) => "Card {number} of {lessons.size}"
+  :dealt(size, _) => "A {size.name} card"
+}
 
 pub fn describe_piece(piece: Piece) -> Text {
   block = piece.block

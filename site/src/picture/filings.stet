@@ -8,8 +8,7 @@ import ../rules/field { force_at, pole_strength, units_per_cell }
 import ../rules/tray { Tray }
 import ./sheet { Grid, Vector, cell_center, sheet_height, sheet_width }
 
-pub const filing_count = 12_000
-
+const filing_count = 12_000
 const bare_edge = 26.0
 const fewest_lines_per_pole = 18.0
 const widest_line_spacing = 15.0
@@ -24,9 +23,9 @@ pub data Filing { spot: Vector, angle: F64, length: F64, strength: F64 }
 
 data Poles { north: Vector, south: Vector }
 
-pub fn sprinkle(seed: Int) -> List<Grain> {
+pub fn sprinkle(seed: Int, count: Int = filing_count) -> List<Grain> {
   var rng = random.new(seed)
-  List.filled_by(filing_count, _ => Grain {
+  List.filled_by(count, _ => Grain {
     spot: Vector {
       x: bare_edge + rng.float() * (sheet_width - 2.0 * bare_edge) + 2.0 * rng.normal(),
       y: bare_edge + rng.float() * (sheet_height - 2.0 * bare_edge) + 2.0 * rng.normal(),

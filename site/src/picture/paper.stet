@@ -5,6 +5,8 @@ import ./filings { Filing }
 import ./pen { Pen, trace_line, write }
 import ./sheet { Grid, Vector, sheet_height, sheet_width }
 
+pub const card_color = "#f1e5c8"
+
 const label_inset = 13.0
 
 // Filings heap up where the field is strong, and so look darker there.
@@ -55,13 +57,13 @@ fn draw_labels(pen: Pen, grid: Grid) {
   }
 }
 
-pub fn draw_filings(pen: Pen, filings: [Filing]) {
+pub fn draw_filings(pen: Pen, filings: [Filing], coarseness: F64 = 1.0) {
   for heap in Heap.all {
     pen.stroke_style = heap.color
-    pen.line_width = heap.thickness
+    pen.line_width = heap.thickness * coarseness
     for filing in filings {
       if heap_of(filing) != heap { continue }
-      half = Vector { x: filing.angle.cos(), y: filing.angle.sin() } * (filing.length / 2.0)
+      half = Vector { x: filing.angle.cos(), y: filing.angle.sin() } * (filing.length * coarseness / 2.0)
       pen.begin_path()
       trace_line(pen, filing.spot - half, filing.spot + half)
       pen.stroke()

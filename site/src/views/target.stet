@@ -2,7 +2,7 @@
 import browser
 import ../picture/filings { settle, sprinkle }
 import ../picture/marks { draw_footprint, draw_ring }
-import ../picture/paper { draw_filings, draw_grid, draw_paper }
+import ../picture/paper { card_color, draw_filings, draw_grid, draw_paper }
 import ../picture/pen { fresh_pen, pixel_width }
 import ../picture/sheet { Grid }
 import ../play
@@ -16,7 +16,7 @@ pub view Target() {
 
     _ = await Window.next_frame()
     pen = fresh_pen("card", @pixels)
-    draw_paper(pen, "#f1e5c8")
+    draw_paper(pen, card_color)
     draw_grid(pen, Grid(play.game.tray))
     draw_filings(pen, @filings)
   }

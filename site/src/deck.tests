@@ -1,0 +1,65 @@
+import test_tabs { css }
+import ./player { blocks, open, press }
+
+with test_tabs
+
+const first_answer = "1 r down right t"
+const title = css(".card-side h2")
+
+test "a win leads on to the next card, and is remembered" {
+  tab = open("/")
+  expect not tab.is_visible("Next card")
+  press(tab, "1 r down t 1 right t")
+  tab.click("Next card")
+  expect tab.texts(title) == ["Arches Card 2 of 12"] and tab.texts(css("#taps")) == ["0 taps"]
+  tab.back()
+  expect tab.texts(title) == ["One bar Card 1 of 12"]
+
+  tab.visit("/")
+  expect tab.texts(title) == ["Arches Card 2 of 12"]
+  tab.click("Cards 1/12")
+  expect tab.texts(css(".thumbnail small"))[..2] == ["Matched in 2 taps", "Not matched yet"]
+}
+
+test "a won card can be played again for a better score" {
+  tab = open("/")
+  press(tab, "1 r down t 1 right t")
+  tab.click("Cards 1/12")
+  tab.click(css(".thumbnail", showing: "One bar"))
+  expect blocks(tab) == ["bar, on the rack"]
+  press(tab, first_answer)
+  tab.click("Cards 1/12")
+  expect tab.texts(css(".thumbnail small"))[0] == "Matched in 1 tap"
+}
+
+test "looking through the cards doesn't disturb a game" {
+  tab = open("/")
+  press(tab, "1 down")
+  tab.click("Cards 0/12")
+  press(tab, "r backspace")
+  tab.click(css(".thumbnail", showing: "One bar"))
+  expect blocks(tab) == ["bar, north at A1, south at C1"]
+}
+
+test "wins in two tabs are both kept" {
+  (first, second) = (open("/?card=1"), open("/?card=2"))
+  press(second, "1 down 2 down down s")
+  press(first, first_answer)
+  press(second, "t")
+  expect first.is_visible("Cards 2/12") and second.is_visible("Cards 2/12")
+}
+
+test "a dealt card's address gives a friend the same blocks" {
+  tab = open("/")
+  tab.click("Cards 0/12")
+  tab.click("Deal a large card")
+  expect tab.address().starts_with("/?card=large-") and blocks(tab).size >= 6
+  expect blocks(open(tab.address())) == blocks(tab)
+}
+
+test "a bad address and damaged scores give the first card" {
+  tab = open("/?card=3")
+  tab.store(:local, "scores", "[nonsense")
+  tab.visit("/?card=99")
+  expect tab.texts(title) == ["One bar Card 1 of 12"] and tab.address() == "/?card=1"
+}
