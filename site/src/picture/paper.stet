@@ -7,6 +7,8 @@ import ./sheet { Grid, Vector, sheet_height, sheet_width }
 
 pub const card_color = "#f1e5c8"
 
+// A stroke for each filing takes twice as long to paint.
+const filings_per_stroke = 128
 const label_inset = 13.0
 
 // Filings heap up where the field is strong, and so look darker there.
@@ -58,15 +60,20 @@ fn draw_labels(pen: Pen, grid: Grid) {
 }
 
 pub fn draw_filings(pen: Pen, filings: [Filing], coarseness: F64 = 1.0) {
+  var heaps = Heap.all.map(_ => List<Int>())
+  for index, filing in filings { heaps[Int(heap_of(filing))].push(index) }
   for heap in Heap.all {
     pen.stroke_style = heap.color
     pen.line_width = heap.thickness * coarseness
-    for filing in filings {
-      if heap_of(filing) != heap { continue }
-      half = Vector { x: filing.angle.cos(), y: filing.angle.sin() } * (filing.length * coarseness / 2.0)
+    for batch in heaps[Int(heap)].chunks(filings_per_stroke) {
       pen.begin_path()
-      trace_line(pen, filing.spot - half, filing.spot + half)
+      for index in batch { trace_filing(pen, filings[index], coarseness) }
       pen.stroke()
     }
   }
+}
+
+fn trace_filing(pen: Pen, filing: Filing, coarseness: F64) {
+  half = Vector { x: filing.angle.cos(), y: filing.angle.sin() } * (filing.length * coarseness / 2.0)
+  trace_line(pen, filing.spot - half, filing.spot + half)
 }

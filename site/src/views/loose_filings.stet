@@ -9,6 +9,9 @@ pub view LooseFilings(pixels: Int) {
   var grains = sprinkle(1)
   var shown = settle(@grains, play.game.tray)
 
+  // Watching a count is much cheaper than watching thousands of filings.
+  var frames_moved = 0
+
   task settle_down {
     restart on play.knocks
 
@@ -20,11 +23,12 @@ pub view LooseFilings(pixels: Int) {
       now = await Window.next_frame()
       seconds = if prefers_stillness() { shiver_seconds } else { (now - start) / 1000.0 }
       @shown = shiver(@grains, before, after, seconds)
+      @frames_moved += 1
     }
   }
 
   task paint {
-    restart on @shown, pixels
+    restart on @frames_moved, pixels
 
     await next_draw()
     draw_filings(fresh_pen("filings", pixels), @shown)
