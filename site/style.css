@@ -205,7 +205,7 @@ dialog header {
 
 dialog h2 { font: bold 1.35rem var(--font-heading) }
 
-.deck { width: min(46rem, 100vw - 1.5rem); max-width: none }
+.deck, .help { width: min(46rem, 100vw - 1.5rem); max-width: none }
 
 .thumbnails {
   display: grid;
@@ -222,7 +222,6 @@ dialog h2 { font: bold 1.35rem var(--font-heading) }
   border-radius: 8px;
 }
 
-.thumbnail canvas { width: 100%; aspect-ratio: 600 / 480 }
 .thumbnail[aria-current="true"] { box-shadow: inset 0 0 0 2px var(--brass) }
 .thumbnail small { color: var(--faint) }
 .thumbnail .matched { color: var(--good) }
@@ -231,3 +230,15 @@ dialog h2 { font: bold 1.35rem var(--font-heading) }
   .stamp { animation: none }
   .needle { transition: none }
 }
+
+.miniature { width: 100%; aspect-ratio: 600 / 480 }
+
+.examples {
+  display: grid;
+  grid-template-columns: 1fr 1fr;
+  gap: 1rem;
+}
+
+.examples figure { margin: 0 }
+.examples figcaption { color: var(--faint) }
+.examples strong { color: var(--chalk) }

@@ -5,6 +5,7 @@ import ./commands { shortcuts_for }
 import ./play
 import ./rules/course { lessons }
 import ./views/deck { Deck }
+import ./views/help { Help }
 import ./views/notes { Notes }
 import ./views/target { Target }
 import ./views/toolbar { BlockList, Toolbar }
@@ -14,6 +15,7 @@ import ./words { describe_card }
 view Page() {
   var listener = shortcuts.Listener()
   var is_choosing = false
+  var is_reading_help = false
 
   fn press_key(event: KeyEvent) {
     if @listener.press(event, shortcuts_for(play.game)) is some(command) { play.run(command) }
@@ -25,9 +27,18 @@ view Page() {
       <button class="ghost" on.click={@is_choosing = true}>
         <Icon name={icons.layout_grid}/>"Cards {play.scores.lessons_matched()}/{lessons.size}"
       </button>
+      <button
+        class="ghost icon"
+        aria-label="Help"
+        data-tip="How to play"
+        on.click={@is_reading_help = true}
+      >
+        <Icon name={icons.circle_question_mark}/>
+      </button>
     </header>
     <Table key={play.round}/>
     if @is_choosing { <Deck on.close={@is_choosing = false}/> }
+    if @is_reading_help { <Help on.close={@is_reading_help = false}/> }
     <tooltips.Tooltips/>
   </div>
 }

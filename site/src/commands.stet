@@ -22,19 +22,21 @@ pub type Command =
   | undo
   | tap
 
-pub table keys_for(command: Command) -> Text {
-  :choose(index)      => "{index + 1}"
-  :let_go             => "escape"
-  :twist(:turn)       => "r"
-  :twist(:flip)       => "f"
-  :twist(:swap_poles) => "s"
-  :nudge(direction)   => direction.name
-  :take_out           => "backspace"
-  :reverse_every_pole => "shift+s"
-  :empty_tray         => "shift+backspace"
-  :undo               => "mod+z"
-  :tap                => "t"
-  :lay_at(_)          => ""
+pub type Shortcut = shortcuts.Command<Command>
+
+// The keys that the help lists. It covers the numbers and the arrows in a sentence.
+pub fn listed_shortcuts() -> List<Shortcut> {
+  [
+    Shortcut { id: :twist(:turn), label: "Turn", keys: "r" },
+    Shortcut { id: :twist(:flip), label: "Flip over", keys: "f" },
+    Shortcut { id: :twist(:swap_poles), label: "Swap poles", keys: "s" },
+    Shortcut { id: :tap, label: "Tap the paper", keys: "t" },
+    Shortcut { id: :take_out, label: "Put back on the rack", keys: "backspace" },
+    Shortcut { id: :let_go, label: "Let go", keys: "escape" },
+    Shortcut { id: :undo, label: "Undo", keys: "mod+z" },
+    Shortcut { id: :reverse_every_pole, label: "Reverse every pole", keys: "shift+s" },
+    Shortcut { id: :empty_tray, label: "Empty the tray", keys: "shift+backspace" },
+  ]
 }
 
 pub fn applies(command: Command, game: Game) -> Bool {
@@ -47,14 +49,10 @@ pub fn applies(command: Command, game: Game) -> Bool {
 }
 
 // The keys that do something now. The rest are left to the browser, so that the arrows can scroll.
-pub fn shortcuts_for(game: Game) -> List<shortcuts.Command<Command>> {
-  var all: List<Command> = [:let_go, :take_out, :reverse_every_pole, :empty_tray, :undo, :tap]
-  for index in 0..game.tray.pieces.size { all.push(:choose(index)) }
-  for twist in Twist.all { all.push(:twist(twist)) }
-  for direction in Direction.all { all.push(:nudge(direction)) }
-  all
-    .filter(id => applies(id, game))
-    .map(id => shortcuts.Command { id, label: "", keys: keys_for(id) })
+pub fn shortcuts_for(game: Game) -> List<Shortcut> {
+  numbers = List.filled_by(game.tray.pieces.size, index => Shortcut { id: :choose(index), label: "Choose a block", keys: "{index + 1}" })
+  arrows = Direction.all.map(way => Shortcut { id: :nudge(way), label: "Move", keys: way.name })
+  (listed_shortcuts() + numbers + arrows).filter(shortcut => applies(shortcut.id, game))
 }
 
 // Returns false if there was no room to lay a block.

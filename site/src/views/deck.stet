@@ -1,15 +1,10 @@
 // The dialog in which to choose a card.
 import icons { Icon }
 import widgets/dialog
-import ../picture/filings { settle, sprinkle }
-import ../picture/paper { card_color, draw_filings, draw_paper }
-import ../picture/pen { fresh_pen }
 import ../play
 import ../rules/card { Card, CardId, LessonNumber, TraySize }
 import ../rules/course { lessons }
-
-const thumbnail_pixels = 300
-const thumbnail_filings = 3000
+import ./miniature { Miniature }
 
 pub view Deck(on.close) {
   fn choose(id: CardId) {
@@ -39,18 +34,9 @@ pub view Deck(on.close) {
 }
 
 view Thumbnail(number: LessonNumber, on.choose) {
-  task paint {
-    // One is painted in each frame, so that the dialog opens at once.
-    for _ in 0..number { _ = await Window.next_frame() }
-    grains = sprinkle(number, count: thumbnail_filings)
-    pen = fresh_pen("thumbnail-{number}", thumbnail_pixels)
-    draw_paper(pen, card_color)
-    draw_filings(pen, settle(grains, Card(:lesson(number)).answer), coarseness: 2.2)
-  }
-
   title = lessons[number - 1].title
   <button class="plain thumbnail" aria-current={play.game.card.id == :lesson(number)} on.click={on.choose()}>
-    <canvas id="thumbnail-{number}"></canvas>
+    <Miniature lesson={number}/>
     <span>"{number}. {title}"</span>
     if play.scores.best(:lesson(number)) is some(taps) {
       <small class="matched">"Matched in {taps.with_noun("tap", "taps")}"</small>

@@ -1,6 +1,6 @@
 // The buttons under the workbench.
 import icons { Icon }
-import ../commands { Command, applies, keys_for }
+import ../commands { Command, applies }
 import ../play
 import ../words { describe_piece }
 
