@@ -4,6 +4,7 @@ import widgets/tooltips
 import ./commands { shortcuts_for }
 import ./play
 import ./rules/course { lessons }
+import ./sound
 import ./views/deck { Deck }
 import ./views/help { Help }
 import ./views/notes { Notes }
@@ -27,6 +28,7 @@ view Page() {
       <button class="ghost" on.click={@is_choosing = true}>
         <Icon name={icons.layout_grid}/>"Cards {play.scores.lessons_matched()}/{lessons.size}"
       </button>
+      <SoundButton/>
       <button
         class="ghost icon"
         aria-label="Help"
@@ -41,6 +43,14 @@ view Page() {
     if @is_reading_help { <Help on.close={@is_reading_help = false}/> }
     <tooltips.Tooltips/>
   </div>
+}
+
+view SoundButton() {
+  label = if sound.is_muted { "Turn sound on" } else { "Turn sound off" }
+
+  <button class="ghost icon" aria-label={label} data-tip={label} on.click={sound.toggle()}>
+    <Icon name={if sound.is_muted { icons.volume_x } else { icons.volume_2 }}/>
+  </button>
 }
 
 // This starts afresh for each card, and so do the drawings in it.

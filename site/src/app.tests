@@ -18,3 +18,10 @@ test "the help states the margin, and lists the keys" {
   tab.click("Close")
   expect not tab.is_visible(role(:dialog))
 }
+
+test "sound stays off after a reload" {
+  tab = open("/")
+  tab.click("Turn sound off")
+  tab.reload()
+  expect tab.is_visible("Turn sound on")
+}

@@ -8,6 +8,7 @@ import ./rules/card { Card, CardId, TraySize }
 import ./rules/course { lessons }
 import ./rules/game { Game }
 import ./rules/scores { Scores }
+import ./sound
 
 const deals_per_size = 100_000
 
@@ -66,12 +67,22 @@ pub fn run(command: Command) {
   // A block can be twisted while it's carried, but anything else calls the drag off.
   if command is not :twist(_) { @press = none }
   was_won = @game.is_won
+  laid_before = @game.tray.laid()
   @was_refused = not carry_out(command, edit @game)
-  if command == :tap { @knocks += 1 }
-  if @game.is_won and not was_won { save_win(@game.card.id, @game.taps) }
+  if @game.tray.laid() != laid_before { sound.clack() }
+  if command == :tap { knock() }
+  if @game.is_won and not was_won { celebrate(@game.card.id, @game.taps) }
 }
 
-fn save_win(id: CardId, taps: Int) { @saved_scores.change(it => it.record(id, taps)) }
+fn knock() {
+  @knocks += 1
+  sound.knock()
+}
+
+fn celebrate(id: CardId, taps: Int) {
+  @saved_scores.change(it => it.record(id, taps))
+  sound.chime()
+}
 
 pub fn pointer_down(pointer: Int, spot: Vector) {
   if @press is some(other) and other.pointer != pointer { return }
