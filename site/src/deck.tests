@@ -63,3 +63,12 @@ test "a bad address and damaged scores give the first card" {
   tab.visit("/?card=99")
   expect tab.texts(title) == ["One bar Card 1 of 12"] and tab.address() == "/?card=1"
 }
+
+test "matching the last of the course's cards is announced" {
+  tab = open("/")
+  others = List.filled_by(11, index => `"` + "{index + 2}" + `":1`).join(",")
+  tab.store(:local, "scores", `{"fewest_taps":{` + others + `}}`)
+  expect not tab.has_text(css(".notes"), "the whole course")
+  press(tab, first_answer)
+  expect tab.is_visible("Cards 12/12") and tab.has_text(css(".notes"), "the whole course")
+}

@@ -1,5 +1,5 @@
 import test_tabs { wait }
-import ./player { blocks, color, is_red, is_blue, open, press }
+import ./player { blocks, color, is_red, is_blue, open, press, status }
 
 with test_tabs
 
@@ -34,9 +34,12 @@ test "a block passes over another, and can't be let go there" {
   tab = open("/?card=2")
   press(tab, "1 down down 2 down down")
   expect blocks(tab) == ["bar, north at A2, south at C2", "bar, held above the tray"]
+  expect status(tab).starts_with("It doesn't fit")
   press(tab, "down")
+  expect status(tab).starts_with("Every block is in")
   expect blocks(tab)[1] == "bar, north at A3, south at C3"
   press(tab, "ctrl+z escape")
+  expect status(tab).starts_with("1 block to go")
   expect blocks(tab)[1] == "bar, on the rack"
 }
 

@@ -46,14 +46,17 @@ table explain(clue: Clue) -> Text {
 }
 
 fn describe_win(answer: Tray, tray: Tray) -> Str {
-  (theirs, yours) = (answer.laid(), tray.laid())
-  if not theirs.all(block => yours.any(other => Set.of(other.cells) == Set.of(block.cells))) {
-    "The card was made from a different packing, but yours draws the same pattern."
-  } else if theirs.all(block => yours.any(other => other.south == block.north)) {
+  if is_same_packing(answer, tray) {
+    "You found the very packing that the card was made from."
+  } else if is_same_packing(answer.reversed(), tray) {
     "Every pole is the reverse of the card's, and filings can't tell the difference."
   } else {
-    "You found the very packing that the card was made from."
+    "The card was made from a different packing, but any that matches wins."
   }
+}
+
+fn is_same_packing(first: Tray, second: Tray) -> Bool {
+  first.laid().all(block => second.laid().any(other => other.looks_like(block)))
 }
 
 // What the player could do next.
@@ -63,8 +66,10 @@ fn guidance(game: Game) -> Text {
   }
 
   match game.tray.pieces.count(piece => piece.place == :on_rack) {
-    0 => "Every block is in. Tap the paper to settle the filings."
-    left if left < game.tray.pieces.size => "{left.with_noun("block", "blocks")} to go."
-    else => "Drag a block from the rack into the tray. Press it again to turn it."
+    0 => "Every block is in. Tap the edge of the paper, or the button, to settle the filings."
+    left if left < game.tray.pieces.size =>
+      "{left.with_noun("block", "blocks")} to go. You can tap the paper at any time."
+    else =>
+      "Make your filings match the card. Drag a magnet into the tray, turn it, and tap the paper."
   }
 }

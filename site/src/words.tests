@@ -19,3 +19,8 @@ test "each clue is put the right way round" {
   expect explain(:should_meet(a, b)).starts_with("On the card, A2 and C2 attract")
   expect explain(:should_repel(a, b)).starts_with("On the card, A2 and C2 repel")
 }
+
+test "blocks on the card's cells are a different packing if their poles lie elsewhere" {
+  square = packed(2, 2, [Block(:square)])
+  expect describe_win(square, packed(2, 2, [Block(:square).turned()])).contains("different packing")
+}

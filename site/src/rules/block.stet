@@ -65,6 +65,11 @@ fn Block.greatest(self, measure: fn(Cell) -> Int) -> Int {
 
 pub fn Block.overlaps(self, other: Block) -> Bool { @cells.any(cell => other.cells.has(cell)) }
 
+// Unlike `==`, this ignores the order of the cells, which depends on how a block was turned.
+pub fn Block.looks_like(self, other: Block) -> Bool {
+  @north == other.north and @south == other.south and Set.of(@cells) == Set.of(other.cells)
+}
+
 pub fn Block.shifted(self, right: Int, down: Int) -> Block {
   @mapped(cell => Cell { x: cell.x + right, y: cell.y + down })
 }

@@ -18,7 +18,7 @@ pub const lessons: List<Lesson> = [
   Lesson {
     title: "Arches",
     tip: "Unlike poles reach for each other. Where lines run straight from one burst into the "
-      + "next, one is north and the other is south.",
+      + "next, one is north and the other is south. If yours repel, swap one bar's poles.",
     diagram: """
       aN a# aS
       .. .. ..

@@ -38,6 +38,10 @@ view Onward() {
     play.run(:tap)
   }
 
+  if play.game.card.id is :lesson(_) and play.scores.first_unmatched() is none {
+    <p class="tip">"You've matched the whole course. There are always new cards to deal."</p>
+  }
+
   <div class="row">
     <button class="primary" on.click={play.open_next()}>"Next card"<Icon name={icons.arrow_right}/></button>
     <button on.click={reverse_and_tap()}>
