@@ -21,7 +21,7 @@ body {
 
 /* The sheets are as large as lets the whole bench fit in the window. */
 .desk {
-  --sheet: clamp(24rem, 100dvh - 11.5rem, 52rem);
+  --sheet: clamp(24rem, 100dvh - 9.5rem, 52rem);
   max-width: calc(2 * var(--sheet) + 4.5rem);
   margin-inline: auto;
   padding: 0 1.25rem 0.5rem;

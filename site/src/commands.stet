@@ -50,7 +50,12 @@ pub fn applies(command: Command, game: Game) -> Bool {
 
 // The keys that do something now. The rest are left to the browser, so that the arrows can scroll.
 pub fn shortcuts_for(game: Game) -> List<Shortcut> {
-  numbers = List.filled_by(game.tray.pieces.size, index => Shortcut { id: :choose(index), label: "Choose a block", keys: "{index + 1}" })
+  numbers = List.filled_by(game.tray.pieces.size, index => Shortcut {
+    id: :choose(index),
+    label: "Choose a block",
+    keys: "{index + 1}",
+  })
+
   arrows = Direction.all.map(way => Shortcut { id: :nudge(way), label: "Move", keys: way.name })
   (listed_shortcuts() + numbers + arrows).filter(shortcut => applies(shortcut.id, game))
 }

@@ -46,11 +46,7 @@ fn start(id: CardId) {
 
 // The card that's already on the table is only started again if it has been won.
 pub fn open(id: CardId) {
-  if id != @game.card.id {
-    router.push("?card={id.code()}")
-  } else if @game.is_won {
-    start(id)
-  }
+  if id != @game.card.id { router.push("?card={id.code()}") } else if @game.is_won { start(id) }
 }
 
 pub fn open_next() {

@@ -37,7 +37,9 @@ pub fn knock() {
 }
 
 pub fn chime() {
-  for index, note in chime_notes { tone(note, 0.1, 1.2, delay: rustle_seconds + 0.09 * F64(index)) }
+  for index, note in chime_notes {
+    tone(note, 0.1, 1.2, delay: rustle_seconds + 0.09 * F64(index))
+  }
 }
 
 fn tone(frequency: F64, loudness: F64, seconds: F64, delay: F64 = 0.0) {

@@ -3,7 +3,7 @@ import browser
 import math { tau }
 import ../rules/block { Block, Cell }
 import ../rules/tray { Tray }
-import ./bench { Station, bench_height, rack_top, slot_edges }
+import ./bench { Station, bench_height, rack_station, rack_top, slot_edges }
 import ./pen { Pen, write }
 import ./sheet { Grid, Vector, block_center, cell_center, sheet_width }
 
@@ -34,9 +34,12 @@ pub fn draw_tray(pen: Pen, grid: Grid) {
 pub fn draw_rack(pen: Pen, tray: Tray) {
   extent = Vector { x: sheet_width, y: bench_height - rack_top }
   fill_box(pen, Vector { y: rack_top }, extent, 10.0, "#12201f")
-  for index in 0..tray.pieces.size {
-    spot = Vector { x: slot_edges(tray, index).0 + 6.0, y: rack_top + 14.0 }
-    write(pen, "{index + 1}", spot, "13px", "#8fa6a0")
+  for index, piece in tray.pieces {
+    (left, right) = slot_edges(tray, index)
+    corner = Vector { x: left + 2.0, y: rack_top + 4.0 }
+    fill_box(pen, corner, Vector { x: right - left - 4.0, y: extent.y - 8.0 }, 7.0, "#1a2c2a")
+    at_station(pen, rack_station(tray, index), () => fill_block(pen, piece.block, 5.0, "#12201f"))
+    write(pen, "{index + 1}", corner + Vector { x: 8.0, y: 10.0 }, "13px", "#a9bdb7")
   }
 }
 
@@ -83,19 +86,22 @@ pub fn draw_block(pen: Pen, block: Block) {
   fill_block(pen, block, 5.0, "rgb(20 16 12 / 0.55)")
   pen.translate(0, -3)
   fill_block(pen, block, 5.0, "#2b2a30")
-
-  enamel = pen.create_linear_gradient(north.x, north.y, south.x, south.y)
-  enamel.add_color_stop(0.12, "#cf3a2c")
-  enamel.add_color_stop(0.44, "#9a9599")
-  enamel.add_color_stop(0.56, "#8f97a3")
-  enamel.add_color_stop(0.88, "#2460b0")
-  trace_block(pen, block, 6.5)
-  pen.fill_style = enamel
-  pen.fill()
+  fill_block(pen, block, 6.5, "#868b94")
+  tint_round_pole(pen, north, "207 58 44")
+  tint_round_pole(pen, south, "36 96 176")
   fill_block(pen, block, 12.0, "rgb(255 255 255 / 0.13)")
 
   draw_pole(pen, north, "N", "#a82618")
   draw_pole(pen, south, "S", "#184a90")
+}
+
+// Colors the outline that was last traced, fading to bare metal away from the pole.
+fn tint_round_pole(pen: Pen, pole: Vector, rgb: Str) {
+  enamel = pen.create_radial_gradient(pole.x, pole.y, 0.38 * side, pole.x, pole.y, 0.95 * side)
+  enamel.add_color_stop(0, "rgb({rgb})")
+  enamel.add_color_stop(1, "rgb({rgb} / 0)")
+  pen.fill_style = enamel
+  pen.fill()
 }
 
 fn draw_pole(pen: Pen, spot: Vector, letter: Str, color: Str) {

@@ -74,6 +74,7 @@ pub fn draw_filings(pen: Pen, filings: [Filing], coarseness: F64 = 1.0) {
 }
 
 fn trace_filing(pen: Pen, filing: Filing, coarseness: F64) {
-  half = Vector { x: filing.angle.cos(), y: filing.angle.sin() } * (filing.length * coarseness / 2.0)
+  half =
+    Vector { x: filing.angle.cos(), y: filing.angle.sin() } * (filing.length * coarseness / 2.0)
   trace_line(pen, filing.spot - half, filing.spot + half)
 }

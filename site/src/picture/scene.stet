@@ -48,9 +48,7 @@ pub fn Scene.draw_over(self, pen: Pen, game: Game, carried: Carried?) {
   draw_ring(pen, game)
   if carried is some(dragged) { draw_landing(pen, game, dragged) }
   sprite = @sprites[raised(game, carried) else return]
-  pen.global_alpha = 0.85
   draw_sprite(pen, sprite, true, is_raised: true)
-  pen.global_alpha = 1
 }
 
 fn raised(game: Game, carried: Carried?) -> Int? {

@@ -6,6 +6,9 @@ import ./bench { Carried, Station, rack_station, tray_station }
 import ./sheet { Grid, Vector }
 
 const catching_up_rate = 18.0
+
+// A block in the hand is held askew, so that nobody takes it to be lying in the tray.
+const hand_tilt = -0.09
 const hand_offset = Vector { x: -8.0, y: -12.0 }
 
 // `spin` is the angle that's left to turn through, and `facing` goes from -1 to 1 during a flip.
@@ -15,16 +18,17 @@ pub data Sprite { block: Block, station: Station, spin: F64 = 0.0, facing: F64 =
 pub fn Sprite.new(tray: Tray, index: Int, carried: Carried?) -> Sprite {
   grid = Grid(tray)
   piece = tray.pieces[index]
-  var station = tray_station(grid, piece.block)
+  var station = tray_station(grid, piece.block), spin = 0.0
   if carried is some(dragged) and dragged.index == index {
     station.center = dragged.center
   } else if piece.place == :on_rack {
     station = rack_station(tray, index)
   } else if piece.place == :in_hand {
     station.center += hand_offset
+    spin = hand_tilt
   }
 
-  Sprite { block: piece.block, station }
+  Sprite { block: piece.block, station, spin }
 }
 
 pub fn Sprite.follow(edit self, goal: Sprite, seconds: F64) {
@@ -42,7 +46,7 @@ pub fn Sprite.follow(edit self, goal: Sprite, seconds: F64) {
   @station.center.x = approach(@station.center.x, goal.station.center.x, seconds)
   @station.center.y = approach(@station.center.y, goal.station.center.y, seconds)
   @station.cell_size = approach(@station.cell_size, goal.station.cell_size, seconds)
-  @spin = approach(@spin, 0.0, seconds)
+  @spin = approach(@spin, goal.spin, seconds)
   @facing = approach(@facing, 1.0, seconds)
 }
 

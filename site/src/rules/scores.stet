@@ -14,10 +14,10 @@ pub fn Scores.record(edit self, id: CardId, taps: Int) {
   @fewest_taps[id.code()] = min(taps, @best(id) else taps)
 }
 
-pub fn Scores.lessons_matched(self) -> Int {
-  lesson_ids().count(id => @best(id) is not none)
-}
+pub fn Scores.lessons_matched(self) -> Int { lesson_ids().count(id => @best(id) is not none) }
 
 pub fn Scores.first_unmatched(self) -> CardId? { lesson_ids().first_where(id => @best(id) is none) }
 
-fn lesson_ids() -> List<CardId> { List.filled_by(lessons.size, index => CardId.lesson(index + 1)) }
+fn lesson_ids() -> List<CardId> {
+  List.filled_by(lessons.size, index => CardId.lesson(index + 1))
+}

@@ -15,7 +15,9 @@ pub view Deck(on.close) {
   <dialog.Dialog class="deck" aria-label="Cards" on.close={on.close()}>
     <header>
       <h2>"Choose a card"</h2>
-      <button class="ghost icon" aria-label="Close" on.click={on.close()}><Icon name={icons.x}/></button>
+      <button class="ghost icon" aria-label="Close" on.click={on.close()}>
+        <Icon name={icons.x}/>
+      </button>
     </header>
     <div class="thumbnails">
       for number in 1..=lessons.size {
@@ -35,7 +37,12 @@ pub view Deck(on.close) {
 
 view Thumbnail(number: LessonNumber, on.choose) {
   title = lessons[number - 1].title
-  <button class="plain thumbnail" aria-current={play.game.card.id == :lesson(number)} on.click={on.choose()}>
+
+  <button
+    class="plain thumbnail"
+    aria-current={play.game.card.id == :lesson(number)}
+    on.click={on.choose()}
+  >
     <Miniature lesson={number}/>
     <span>"{number}. {title}"</span>
     if play.scores.best(:lesson(number)) is some(taps) {

@@ -10,7 +10,9 @@ pub view Help(on.close) {
   <dialog.Dialog class="help" aria-label="How to play" on.close={on.close()}>
     <header>
       <h2>"How to play"</h2>
-      <button class="ghost icon" aria-label="Close" on.click={on.close()}><Icon name={icons.x}/></button>
+      <button class="ghost icon" aria-label="Close" on.click={on.close()}>
+        <Icon name={icons.x}/>
+      </button>
     </header>
     <p>
       "Fit the magnets into the tray so that the filings above them fall as they do on the card. "
@@ -20,11 +22,15 @@ pub view Help(on.close) {
     <div class="examples">
       <figure>
         <Miniature lesson={1}/>
-        <figcaption><strong>"Unlike poles attract. "</strong>"Lines run from one burst into the other."</figcaption>
+        <figcaption>
+          <strong>"Unlike poles attract. "</strong>"Lines run from one burst into the other."
+        </figcaption>
       </figure>
       <figure>
         <Miniature lesson={3}/>
-        <figcaption><strong>"Like poles repel. "</strong>"Between the middle two, lines swerve apart."</figcaption>
+        <figcaption>
+          <strong>"Like poles repel. "</strong>"Between the middle two, lines swerve apart."
+        </figcaption>
       </figure>
     </div>
     <p>

@@ -43,7 +43,9 @@ view Onward() {
   }
 
   <div class="row">
-    <button class="primary" on.click={play.open_next()}>"Next card"<Icon name={icons.arrow_right}/></button>
+    <button class="primary" on.click={play.open_next()}>
+      "Next card"<Icon name={icons.arrow_right}/>
+    </button>
     <button on.click={reverse_and_tap()}>
       <Icon name={icons.arrow_left_right}/>"Reverse every pole"
     </button>

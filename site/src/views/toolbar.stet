@@ -6,25 +6,33 @@ import ../words { describe_piece }
 
 pub view Toolbar() {
   <div class="toolbar">
-    <Tool command={:twist(:turn)} label="Turn"><Icon name={icons.rotate_cw}/>"Turn"</Tool>
-    <Tool command={:twist(:flip)} label="Flip over">
+    <Tool command={:twist(:turn)} label="Turn" letter="R">
+      <Icon name={icons.rotate_cw}/>"Turn"
+    </Tool>
+    <Tool command={:twist(:flip)} label="Flip over" letter="F">
       <Icon name={icons.flip_horizontal_2}/>"Flip"
     </Tool>
-    <Tool command={:twist(:swap_poles)} label="Swap poles">
+    <Tool command={:twist(:swap_poles)} label="Swap poles" letter="S">
       <Icon name={icons.arrow_left_right}/>"Swap poles"
     </Tool>
     <Tool command={:undo} label="Undo"><Icon name={icons.undo_2}/></Tool>
     <Tool command={:empty_tray} label="Empty the tray"><Icon name={icons.eraser}/></Tool>
-    <button class="primary" on.click={play.run(:tap)}>
+    <button
+      class.primary={not play.game.is_won}
+      data-tip="Settle the filings"
+      data-tip-keys="T"
+      on.click={play.run(:tap)}
+    >
       <Icon name={icons.pointer}/>"Tap the paper"
     </button>
   </div>
 }
 
-view Tool(command: Command, label: Str, children: view()) {
+view Tool(command: Command, label: Str, letter: Str? = none, children: view()) {
   <button
     aria-label={label}
     data-tip={label}
+    data-tip-keys={letter}
     disabled={not applies(command, play.game)}
     on.click={play.run(command)}
   >
