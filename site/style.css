@@ -11,6 +11,7 @@
   --brass: #e9b44c;
   --good: #6fd6a4;
   color-scheme: dark;
+  background: var(--felt);
 }
 
 body {
@@ -66,7 +67,7 @@ main h2 small {
 }
 
 .card-side { grid-area: card }
-.bench-side { grid-area: bench }
+.bench-side { grid-area: bench; container-type: inline-size }
 
 .notes {
   grid-area: notes;
@@ -242,3 +243,34 @@ dialog h2 { font: bold 1.35rem var(--font-heading) }
 .examples figure { margin: 0 }
 .examples figcaption { color: var(--faint) }
 .examples strong { color: var(--chalk) }
+
+@container (width < 32.5rem) {
+  .toolbar { gap: 0.3rem }
+
+  .toolbar button {
+    flex-direction: column;
+    gap: 0.1rem;
+    padding: 0.2rem 0.4rem;
+    font-size: 0.75rem;
+  }
+}
+
+/* On a phone the card is smaller, so that it stays in sight above the bench. */
+@media (width < 42rem) {
+  .desk { padding-inline: 0.75rem }
+  .desk > header { min-height: 3rem; gap: 0 }
+  .desk > header button { padding-inline: 0.4rem; white-space: nowrap }
+  h1 { font-size: 1.05rem }
+  h1 svg { display: none }
+
+  main { grid-template: "card" "bench" "notes" / minmax(0, 1fr); gap: 0.5rem }
+  main h2 { margin-bottom: 0.15rem; font-size: 1rem }
+
+  .card-side { display: grid; grid-template-columns: 1fr 70%; gap: 0.5rem }
+  .card-side h2 { flex-direction: column; justify-content: start }
+  .stamp { font-size: 1rem }
+
+  .notes { padding: 0.6rem 0.8rem; gap: 0.4rem }
+  .gauge span { max-width: 5.5rem; line-height: 1.2 }
+  #status { font-size: 0.9rem }
+}

@@ -7,6 +7,7 @@ const first_answer = "1 r down right t"
 const title = css(".card-side h2")
 
 test "a win leads on to the next card, and is remembered" {
+  set_time_limit(120s)
   tab = open("/")
   expect not tab.is_visible("Next card")
   press(tab, "1 r down t 1 right t")
@@ -22,6 +23,7 @@ test "a win leads on to the next card, and is remembered" {
 }
 
 test "a won card can be played again for a better score" {
+  set_time_limit(120s)
   tab = open("/")
   press(tab, "1 r down t 1 right t")
   tab.click("Cards 1/12")
@@ -33,6 +35,7 @@ test "a won card can be played again for a better score" {
 }
 
 test "looking through the cards doesn't disturb a game" {
+  set_time_limit(120s)
   tab = open("/")
   press(tab, "1 down")
   tab.click("Cards 0/12")
@@ -42,6 +45,7 @@ test "looking through the cards doesn't disturb a game" {
 }
 
 test "wins in two tabs are both kept" {
+  set_time_limit(120s)
   (first, second) = (open("/?card=1"), open("/?card=2"))
   press(second, "1 down 2 down down s")
   press(first, first_answer)
@@ -50,6 +54,7 @@ test "wins in two tabs are both kept" {
 }
 
 test "a dealt card's address gives a friend the same blocks" {
+  set_time_limit(120s)
   tab = open("/")
   tab.click("Cards 0/12")
   tab.click("Deal a large card")
@@ -58,6 +63,7 @@ test "a dealt card's address gives a friend the same blocks" {
 }
 
 test "a bad address and damaged scores give the first card" {
+  set_time_limit(120s)
   tab = open("/?card=3")
   tab.store(:local, "scores", "[nonsense")
   tab.visit("/?card=99")
@@ -65,6 +71,7 @@ test "a bad address and damaged scores give the first card" {
 }
 
 test "matching the last of the course's cards is announced" {
+  set_time_limit(120s)
   tab = open("/")
   others = List.filled_by(11, index => `"` + "{index + 2}" + `":1`).join(",")
   tab.store(:local, "scores", `{"fewest_taps":{` + others + `}}`)

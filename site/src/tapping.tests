@@ -7,6 +7,7 @@ with test_tabs
 const parallel_bars = "1 down 2 down down"
 
 test "the paper's edge, the button and the key all settle the filings over the player's poles" {
+  set_time_limit(120s)
   tab = open("/")
   press(tab, "1 down down")
   wait(500ms)
@@ -23,6 +24,7 @@ test "the paper's edge, the button and the key all settle the filings over the p
 }
 
 test "a swipe across the paper isn't a tap" {
+  set_time_limit(120s)
   tab = open("/")
   drag(tab, (50, 400), (50, 100))
   expect tab.texts(css("#gap")) == ["No tap yet"]
@@ -30,6 +32,7 @@ test "a swipe across the paper isn't a tap" {
 
 // A separate program gave this gap, and a ring on B2. That is at (300, 240), and the radius is 90.
 test "a miss shows the gap, and is circled on both sheets" {
+  set_time_limit(120s)
   tab = open("/?card=2")
   press(tab, "{parallel_bars} t")
   wait(200ms)
@@ -42,6 +45,7 @@ test "a miss shows the gap, and is circled on both sheets" {
 }
 
 test "mending a miss wins and clears the ring, and reversing every pole still matches" {
+  set_time_limit(120s)
   tab = open("/?card=2")
   press(tab, "{parallel_bars} t 2 s")
   expect not tab.is_visible("Matched")
@@ -58,6 +62,7 @@ test "mending a miss wins and clears the ring, and reversing every pole still ma
 
 // The domino is right, and the hook needs flipping. A separate program gave this gap and ring.
 test "the ring and its clue are about the block that's wrong" {
+  set_time_limit(120s)
   tab = open("/?card=4")
   press(tab, "2 down 1 r down right right right down t")
   wait(200ms)

@@ -10,7 +10,7 @@ pub view Toolbar() {
       <Icon name={icons.rotate_cw}/>"Turn"
     </Tool>
     <Tool command={:twist(:flip)} label="Flip over" letter="F">
-      <Icon name={icons.flip_horizontal_2}/>"Flip"
+      <Icon name={icons.flip_vertical_2}/>"Flip"
     </Tool>
     <Tool command={:twist(:swap_poles)} label="Swap poles" letter="S">
       <Icon name={icons.arrow_left_right}/>"Swap poles"
