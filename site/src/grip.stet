@@ -34,10 +34,14 @@ pub fn Grip.move_to(edit self, spot: Vector) {
 }
 
 pub fn Grip.carried(self) -> Carried? {
-  if @is_dragging { Carried { index: try @piece, center: @spot + @reach } } else { none }
+  if @is_dragging {
+    Carried { index: try @piece, center: @spot + @reach, held_at: @spot }
+  } else {
+    none
+  }
 }
 
-// What letting go now would do. Until then no block moves, so an interrupted drag leaves no trace.
+// What letting go now would do. Until then the block keeps its place in the game.
 pub fn Grip.outcome(self, game: Game) -> Command? {
   if @carried() is some(carried) {
     block = landing(game.tray, carried) else return :take_out

@@ -74,3 +74,10 @@ test "an interrupted touch moves nothing, and a second finger is ignored" {
   tab.finger_up()
   expect blocks(tab) == [top_bar, "bar, on the rack"]
 }
+
+test "a long block that's held by its lower end can be dragged to the rack" {
+  tab = open("/")
+  press(tab, "1 r down right")
+  drag(tab, (300, 400), (300, 545))
+  expect blocks(tab) == ["bar, on the rack"]
+}

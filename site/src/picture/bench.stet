@@ -12,8 +12,8 @@ const rack_padding = 12.0
 // Where a block's middle is drawn, and how large its cells are there.
 pub data Station { center: Vector, cell_size: F64 }
 
-// A block that's being dragged, and where its middle is.
-pub data Carried { index: Int, center: Vector }
+// A block that's being dragged, with where its middle is and where the pointer holds it.
+pub data Carried { index: Int, center: Vector, held_at: Vector }
 
 // The width of a block's slot, in cells. It doesn't change when the block is turned.
 fn slot_width(block: Block) -> F64 { F64(max(block.width(), block.height())) + 0.7 }
@@ -63,9 +63,9 @@ fn cell_holding(cells: Vector) -> Cell {
   Cell { x: cells.x.floor().to_int_clamped(), y: cells.y.floor().to_int_clamped() }
 }
 
-// The whole cells that a dragged block would drop onto, or none if it's off the sheet.
+// The whole cells that a dragged block would drop onto, or none if the pointer is off the sheet.
 pub fn landing(tray: Tray, carried: Carried) -> Block? {
-  if not is_on_sheet(carried.center) { return none }
+  if not is_on_sheet(carried.held_at) { return none }
   block = tray.pieces[carried.index].block
   shift = cell_holding(
     Grid(tray).cells_to(carried.center) - block_center(block) + Vector { x: 0.5, y: 0.5 }

@@ -17,7 +17,8 @@ test "a press in a horseshoe's gap takes the block that lies there" {
 
 // The first card's cells are 120 across, and the middle of B2 is at (300, 240).
 fn bar_lands(x: F64, y: F64) -> Text? {
-  landing(Card(:lesson(1)).starting_tray(), Carried { index: 0, center: Vector { x, y } })
+  spot = Vector { x, y }
+  landing(Card(:lesson(1)).starting_tray(), Carried { index: 0, center: spot, held_at: spot })
     .map(block => block.corner().label())
 }
 
