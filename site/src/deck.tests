@@ -1,5 +1,5 @@
-import test_tabs { css }
-import ./player { blocks, open, press }
+import test_tabs { css, wait }
+import ./player { blocks, color, is_iron, open, press }
 
 with test_tabs
 
@@ -13,6 +13,8 @@ test "a win leads on to the next card, and is remembered" {
   press(tab, "1 r down t 1 right t")
   tab.click("Next card")
   expect tab.texts(title) == ["Arches Card 2 of 12"] and tab.texts(css("#taps")) == ["0 taps"]
+  wait(200ms)
+  expect is_iron(color(tab, "#card", 180, 120)) and is_iron(color(tab, "#card", 420, 360))
   tab.back()
   expect tab.texts(title) == ["One bar Card 1 of 12"]
 

@@ -44,6 +44,9 @@ test "a block follows the pointer, and can be turned on the way" {
   press(tab, "r")
   wait(1s)
   expect is_red(color(tab, "#hand", 460, 120))
+
+  // The card shades the cells that it would land on, and no others.
+  expect color(tab, "#card-marks", 420, 360).a > 0 and color(tab, "#card-marks", 300, 240).a == 0
   tab.pointer_up()
   expect blocks(tab) == ["bar, north at C1, south at C3"]
 }

@@ -71,3 +71,11 @@ test "the ring and its clue are about the block that's wrong" {
   expect is_red(color(tab, "#card-marks", 150, 180)) and is_red(color(tab, "#hand", 330, 180))
   expect status(tab).ends_with("You have a pole at A1, where the card has no burst.")
 }
+
+test "with reduced motion, the filings settle at once" {
+  tab = open("/")
+  tab.set_reduced_motion(true)
+  press(tab, "1 down t")
+  wait(150ms)
+  expect is_iron(color(tab, "#filings", 180, 120))
+}

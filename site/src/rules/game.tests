@@ -1,3 +1,5 @@
+import ./course { lessons }
+
 fn lay(edit game: Game, index: Int, x: Int, y: Int) {
   game.select(index)
   if not game.lay_at(Cell { x, y }) { panic("there's no room") }
@@ -73,6 +75,33 @@ test "undo takes back one move, and a refused move isn't one" {
   expect game.tray == two_bars().tray
   game.undo()
   expect game.tray.laid().size == 1
+}
+
+// Tries each way of twisting a block from the rack, until it can be laid as `goal`.
+fn copy_block(edit game: Game, goal: Block) {
+  game.select(
+    game.tray.pieces.find_where(
+      piece => piece.place == :on_rack and piece.block.shape == goal.shape
+    )
+  )
+  for step in 1..=16 {
+    piece = game.selected_piece() else panic("the rack lacks a block")
+    if piece.block.moved_to(goal.corner()).looks_like(goal) and game.lay_at(goal.corner()) {
+      return
+    }
+
+    game.twist(:turn)
+    if step % 4 == 0 { game.twist(:flip) }
+    if step % 8 == 0 { game.twist(:swap_poles) }
+  }
+}
+
+test "every lesson can be won by a player's moves, with its poles either way round" {
+  var game = Game(Card(:lesson(each(1..=lessons.size))))
+  goal = if each(true, false) { game.card.answer.reversed() } else { copy game.card.answer }
+  for block in goal.laid() { copy_block(edit game, block) }
+  game.tap()
+  expect game.is_won
 }
 
 type Small = Int where 0 <= it <= 3
