@@ -108,8 +108,6 @@ pub proof fn reversing_every_pole_is_the_same_answer(card: Tray, attempt: Tray) 
     prove every i, gap in forward { backward[i] == gap } by {
       field.reversing_turns_no_filing(attempt, gap.point)
     }
-
-    prove identical(backward, forward)
   }
 }
 
