@@ -79,3 +79,14 @@ test "with reduced motion, the filings settle at once" {
   wait(150ms)
   expect is_iron(color(tab, "#filings", 180, 120))
 }
+
+test "a tap shows the filings, and reaching for a block shows the tray again" {
+  set_time_limit(120s)
+  tab = open("/")
+  press(tab, "1 down t")
+  wait(500ms)
+  expect tab.count(css("#filings.faint")) == 0 and not is_red(color(tab, "#tray", 140, 120))
+  press(tab, "1")
+  wait(500ms)
+  expect tab.count(css("#filings.faint")) == 1 and is_red(color(tab, "#tray", 140, 120))
+}
