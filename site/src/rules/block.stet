@@ -67,7 +67,11 @@ pub fn Block.overlaps(self, other: Block) -> Bool { @cells.any(cell => other.cel
 
 // Unlike `==`, this ignores the order of the cells, which depends on how a block was turned.
 pub fn Block.looks_like(self, other: Block) -> Bool {
-  @north == other.north and @south == other.south and Set.of(@cells) == Set.of(other.cells)
+  @north == other.north and @south == other.south and @has_same_cells(other)
+}
+
+pub fn Block.has_same_cells(self, other: Block) -> Bool {
+  @cells.size == other.cells.size and @cells.all(cell => other.cells.has(cell))
 }
 
 pub fn Block.shifted(self, right: Int, down: Int) -> Block {

@@ -11,12 +11,14 @@ pub fn random_packing(columns: Int, rows: Int, seed: Int) -> Tray? {
 
 // Tries each unused shape on the first empty cell, and backs out of dead ends.
 fn fill(tray: Tray, edit rng: Rng) -> Tray? {
-  empty = first_empty_cell(tray) else return tray
+  empty_cells = tray.cells().filter(cell => not tray.pieces.any(piece => piece.covers(cell)))
+  empty = empty_cells.first() else return tray
   var unused = Shape.all.filter(shape => tray.pieces.all(piece => piece.block.shape != shape))
+  if not can_add_up(unused, empty_cells.size) or has_lone_cell(empty_cells) { return none }
   rng.shuffle(edit unused)
   for shape in unused {
-    for pose in shuffled_poses(shape, edit rng) {
-      fuller = tray.with_another(starting_at(pose, empty)) else continue
+    for pose in distinct_poses(shape, empty, edit rng) {
+      fuller = tray.with_another(pose) else continue
       if fill(fuller, edit rng) is some(full) { return full }
     }
   }
@@ -24,15 +26,31 @@ fn fill(tray: Tray, edit rng: Rng) -> Tray? {
   none
 }
 
-fn first_empty_cell(tray: Tray) -> Cell? {
-  tray.cells().first_where(cell => not tray.pieces.any(piece => piece.covers(cell)))
+// Whether some of these shapes have exactly this many cells between them.
+fn can_add_up(shapes: [Shape], area: Int) -> Bool {
+  if area <= 0 or shapes.is_empty() { return area == 0 }
+  size = shapes[0].picture.bytes.count(mark => mark is 'N' | '#' | 'S')
+  can_add_up(shapes[1..], area - size) or can_add_up(shapes[1..], area)
 }
 
-fn shuffled_poses(shape: Shape, edit rng: Rng) -> List<Block> {
+// No block can fill a cell that's walled in by itself.
+fn has_lone_cell(cells: [Cell]) -> Bool {
+  cells.any(cell => cells.all(other => (cell.x - other.x).abs() + (cell.y - other.y).abs() != 1))
+}
+
+// The ways to lay a shape from a cell, in a random order. Of poses that cover the same cells only
+// one is kept, or the search would walk into each dead end many times over.
+fn distinct_poses(shape: Shape, start: Cell, edit rng: Rng) -> List<Block> {
   block = if rng.chance(0.5) { Block(shape).reversed() } else { Block(shape) }
   var poses = block.poses()
   rng.shuffle(edit poses)
-  poses
+  var distinct = List<Block>()
+  for pose in poses {
+    laid = starting_at(pose, start)
+    if not distinct.any(other => other.has_same_cells(laid)) { distinct.push(laid) }
+  }
+
+  distinct
 }
 
 // Moves a block so that its first cell, in reading order, is on `target`.
