@@ -23,24 +23,32 @@ pub table Shape | picture: Str {
   corner        | "N../#../##S"
 }
 
-// A magnet in one position. Its poles are in the middles of two of its cells.
-pub data Block { shape: Shape, cells: List<Cell>, north: Cell, south: Cell }
+// A magnet in one position. Only this file can make one.
+pub type Block {
+  pub readonly shape: Shape,
+  pub readonly cells: List<Cell>,
+  pub readonly north: Cell,
+  pub readonly south: Cell,
+}
+  // Its poles are in the middles of two of its own cells.
+  claim @cells.has(@north) and @cells.has(@south) and @north != @south
 
 // The block as its picture shows it.
 pub fn Block.new(shape: Shape) -> Block {
-  Block {
-    shape,
-    cells: cells_marked(shape.picture, "N#S"),
-    north: cells_marked(shape.picture, "N")[0],
-    south: cells_marked(shape.picture, "S")[0],
-  }
+  claim result.shape == shape
+
+  rows = shape.picture.split('/').list()
+  cells = cells_drawn(rows)
+  north = cells.first_where(cell => rows[cell.y][cell.x] == 'N') else panic("a picture has an N")
+  south = cells.first_where(cell => rows[cell.y][cell.x] == 'S') else panic("a picture has an S")
+  Block { shape, cells, north, south }
 }
 
-fn cells_marked(picture: Str, marks: Str) -> List<Cell> {
+fn cells_drawn(rows: [Str]) -> List<Cell> {
   var cells = List<Cell>()
-  for y, row in picture.split('/').list() {
+  for y, row in rows {
     for x, mark in row.bytes {
-      if marks.bytes.has(mark) { cells.push(Cell { x, y }) }
+      if mark != '.' { cells.push(Cell { x, y }) }
     }
   }
 
@@ -96,7 +104,12 @@ pub fn Block.flipped(self) -> Block {
 }
 
 // The block on the same cells, with north and south swapped.
-pub fn Block.reversed(self) -> Block { Block { ..self, north: @south, south: @north } }
+pub fn Block.reversed(self) -> Block {
+  claim result.north == @south and result.south == @north
+  claim result.cells == @cells and result.shape == @shape
+
+  Block { ..self, north: @south, south: @north }
+}
 
 // The eight ways to turn and flip the block, some of which may look alike.
 pub fn Block.poses(self) -> List<Block> {
@@ -105,6 +118,6 @@ pub fn Block.poses(self) -> List<Block> {
   poses
 }
 
-fn Block.mapped(self, move: fn(Cell) -> Cell) -> Block {
+inline fn Block.mapped(self, move: fn(Cell) -> Cell) -> Block {
   Block { shape: @shape, cells: @cells.map(move), north: move(@north), south: move(@south) }
 }

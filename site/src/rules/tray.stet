@@ -28,8 +28,25 @@ pub type Tray {
     }
   }
 
+// So no pole lies beyond the wall, or on another block.
+pub proof fn poles_have_cells_to_themselves(tray: Tray) {
+  claim every i, piece in tray.pieces {
+    every pole in [piece.block.north, piece.block.south] {
+      if piece.place == :in_tray {
+        0 <= pole.x < tray.columns
+          and 0 <= pole.y < tray.rows
+          and every j, other in tray.pieces { other.covers(pole) == (i == j) }
+      }
+    }
+  }
+}
+
 // An empty tray, with the blocks on its rack.
 pub fn Tray.new(columns: Int, rows: Int, blocks: [Block]) -> Tray {
+  claim result.columns == columns and result.rows == rows
+  claim result.pieces.size == blocks.size
+  claim every i, block in blocks { result.pieces[i] == Piece { block, place: :on_rack } }
+
   Tray { columns, rows, pieces: blocks.map(block => Piece { block, place: :on_rack }) }
 }
 
@@ -91,6 +108,11 @@ pub fn Tray.reversed(self) -> Tray {
   claim result.pieces.size == @pieces.size
   claim every i, piece in result.pieces {
     piece.block.north == @pieces[i].block.south and piece.block.south == @pieces[i].block.north
+  }
+
+  claim result.columns == @columns and result.rows == @rows
+  claim every i, piece in result.pieces {
+    piece.place == @pieces[i].place and piece.block.cells == @pieces[i].block.cells
   }
 
   Tray { ..self, pieces: @pieces.map(piece => Piece { ..piece, block: piece.block.reversed() }) }
