@@ -1,6 +1,6 @@
 // Compares the filings over two trays, to say whether they match and where they differ most.
 import ./field { Point, Slant, slant_at, units_per_cell }
-import ./tray { Tray }
+import ./tray { Side, Tray }
 
 // A packing wins if its filings lie within this many degrees of the card's, on average.
 pub const margin_degrees = 3
@@ -27,6 +27,11 @@ pub fn angle_between(first: Slant?, second: Slant?) -> Int {
   claim 0 <= result <= 90
   claim (result == 0) == (first == second)
 
+  // Turning one line by that much, one way or the other, lays it along the other.
+  claim if first is some(a) and second is some(b) {
+    (a + result) % 180 == b or (b + result) % 180 == a
+  }
+
   if first == second { return 0 }
   (some(a), some(b)) = (first, second) else return 45
   min((a - b).abs(), 180 - (a - b).abs())
@@ -34,7 +39,20 @@ pub fn angle_between(first: Slant?, second: Slant?) -> Int {
 
 // The points at which patterns are compared. They go one step past the tray's edge, so that every
 // ring holds as many of them as any other.
-fn sample_points(columns: Int, rows: Int) -> List<Point> {
+// Each is in the middle of a sixteenth of a cell.
+spec fn is_sample(point: Point, columns: Int, rows: Int) -> Bool {
+  eighth = units_per_cell / 8
+  is_within_reach = -eighth <= point.x <= columns * units_per_cell + eighth
+    and -eighth <= point.y <= rows * units_per_cell + eighth
+  is_within_reach
+    and (point.x + eighth) % (2 * eighth) == 0
+    and (point.y + eighth) % (2 * eighth) == 0
+}
+
+fn sample_points(columns: Side, rows: Side) -> List<Point> {
+  claim every point: Point { result.has(point) == is_sample(point, columns, rows) }
+  claim result.size == (4 * columns + 2) * (4 * rows + 2)
+
   lattice(
     columns * samples_per_side + 2,
     rows * samples_per_side + 2,
@@ -44,15 +62,52 @@ fn sample_points(columns: Int, rows: Int) -> List<Point> {
 }
 
 // A ring can be centered on a cell, between two cells or where four meet.
-fn ring_centers(columns: Int, rows: Int) -> List<Point> {
+spec fn is_ring_place(point: Point, columns: Int, rows: Int) -> Bool {
+  half_cell = units_per_cell / 2
+  is_inside = 0 < point.x < columns * units_per_cell and 0 < point.y < rows * units_per_cell
+  is_inside and point.x % half_cell == 0 and point.y % half_cell == 0
+}
+
+fn ring_centers(columns: Side, rows: Side) -> List<Point> {
+  claim every point: Point { result.has(point) == is_ring_place(point, columns, rows) }
+
   lattice(2 * columns - 1, 2 * rows - 1, units_per_cell / 2, units_per_cell / 2)
 }
 
+spec fn is_step(value: Int, count: Int, start: Int, spacing: Int) -> Bool {
+  spacing > 0 and start <= value < start + count * spacing and (value - start) % spacing == 0
+}
+
 fn lattice(across: Int, down: Int, start: Int, spacing: Int) -> List<Point> {
-  List.filled_by(across * down, i => Point {
+  proved require across > 0 and down > 0 and spacing > 0
+  claim result.size == across * down
+  claim every point in result {
+    is_step(point.x, across, start, spacing) and is_step(point.y, down, start, spacing)
+  }
+
+  claim every point: Point {
+    if is_step(point.x, across, start, spacing) and is_step(point.y, down, start, spacing) {
+      result.has(point)
+    }
+  }
+
+  points = List.filled_by(across * down, i => Point {
     x: start + i % across * spacing,
     y: start + i / across * spacing,
   })
+
+  prove every point: Point {
+    if is_step(point.x, across, start, spacing) and is_step(point.y, down, start, spacing) {
+      points.has(point)
+    }
+  } by {
+    x = (point.x - start) / spacing
+    y = (point.y - start) / spacing
+    tray.reading_order(x, y, across, down)
+    prove points[y * across + x] == point
+  }
+
+  points
 }
 
 pub fn gaps_between(card: Tray, attempt: Tray) -> List<Gap> {
@@ -79,6 +134,14 @@ pub fn judge(card: Tray, attempt: Tray) -> Verdict {
 
   // The figure that the player is shown never disagrees with the verdict.
   claim (result is :matched(_)) == (result.tenths() <= margin_degrees * 10)
+
+  // It's the average gap, rounded up to a tenth of a degree.
+  claim (result.tenths() - 1) * all_gaps.size
+    < 10 * all_gaps.sum(gap => gap.degrees)
+    <= result.tenths() * all_gaps.size
+
+  // The ring is at one of the places where a ring may go.
+  claim if result is :missed(_, ring) { is_ring_place(ring, card.columns, card.rows) }
 
   // No other ring would hold more of the difference.
   claim if result is :missed(_, ring) {

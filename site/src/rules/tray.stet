@@ -8,9 +8,12 @@ pub type Place = on_rack | in_hand | in_tray
 
 pub data Piece { block: Block, place: Place }
 
+// How many cells lie along one of a tray's sides.
+pub type Side = Int where it > 0
+
 pub type Tray {
-  pub readonly columns: Int,
-  pub readonly rows: Int,
+  pub readonly columns: Side,
+  pub readonly rows: Side,
   pub readonly pieces: List<Piece>,
 }
   // No block hangs over the edge.
@@ -42,7 +45,7 @@ pub proof fn poles_have_cells_to_themselves(tray: Tray) {
 }
 
 // An empty tray, with the blocks on its rack.
-pub fn Tray.new(columns: Int, rows: Int, blocks: [Block]) -> Tray {
+pub fn Tray.new(columns: Side, rows: Side, blocks: [Block]) -> Tray {
   claim result.columns == columns and result.rows == rows
   claim result.pieces.size == blocks.size
   claim every i, block in blocks { result.pieces[i] == Piece { block, place: :on_rack } }
@@ -52,7 +55,27 @@ pub fn Tray.new(columns: Int, rows: Int, blocks: [Block]) -> Tray {
 
 // Every cell, in reading order.
 pub fn Tray.cells(self) -> List<Cell> {
-  List.filled_by(@columns * @rows, i => Cell { x: i % @columns, y: i / @columns })
+  claim every cell: Cell {
+    result.has(cell) == (0 <= cell.x < @columns and 0 <= cell.y < @rows)
+  }
+
+  cells = List.filled_by(@columns * @rows, i => Cell { x: i % @columns, y: i / @columns })
+  prove every cell: Cell {
+    if @has_cell(cell) { cells.has(cell) }
+  } by {
+    reading_order(cell.x, cell.y, @columns, @rows)
+    prove cells[cell.y * @columns + cell.x] == cell
+  }
+
+  cells
+}
+
+// Counting along the rows of a grid reaches each place in it.
+pub proof fn reading_order(x: Int, y: Int, across: Int, down: Int) {
+  require 0 <= x < across and 0 <= y < down
+
+  spec index = y * across + x
+  claim 0 <= index < across * down and index % across == x and index / across == y
 }
 
 fn Tray.has_cell(self, cell: Cell) -> Bool { 0 <= cell.x < @columns and 0 <= cell.y < @rows }
@@ -119,7 +142,7 @@ pub fn Tray.reversed(self) -> Tray {
 }
 
 // A tray with each block lying where it is, or none if they don't fit like that.
-pub fn Tray.packed(columns: Int, rows: Int, blocks: [Block]) -> Tray? {
+pub fn Tray.packed(columns: Side, rows: Side, blocks: [Block]) -> Tray? {
   var tray = Tray(columns, rows, [])
   for block in blocks { tray = try tray.with_another(block) }
   tray
