@@ -2,25 +2,14 @@
 // north, since no card can.
 import ./block { Cell }
 import ./field { Point, middle_of }
+import ./poles { pole_at }
 import ./tray { Tray }
-
-type Pole = north | south
 
 pub type Clue =
   | missing_pole(Cell)
   | stray_pole(Cell)
   | should_meet(Cell, Cell)
   | should_repel(Cell, Cell)
-
-fn pole_at(tray: Tray, cell: Cell) -> Pole? {
-  for piece in tray.pieces {
-    if piece.place != :in_tray { continue }
-    if piece.block.north == cell { return :north }
-    if piece.block.south == cell { return :south }
-  }
-
-  none
-}
 
 // Whether the poles on two cells are unlike, or none if either cell has no pole.
 fn attract(tray: Tray, a: Cell, b: Cell) -> Bool? { try pole_at(tray, a) != try pole_at(tray, b) }

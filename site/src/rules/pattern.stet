@@ -1,5 +1,6 @@
 // Compares the filings over two trays, to say whether they match and where they differ most.
 import ./field { Point, Slant, slant_at, units_per_cell }
+import ./poles { has_same_poles }
 import ./tray { Side, Tray }
 
 // A packing wins if its filings lie within this many degrees of the card's, on average.
@@ -177,4 +178,29 @@ pub proof fn reversing_every_pole_is_the_same_answer(card: Tray, attempt: Tray) 
 // Nobody is given a card that its own packing fails to match.
 pub proof fn a_card_matches_itself(card: Tray) {
   claim if judge(card, card) returns verdict { verdict == :matched(0) }
+}
+
+// The card's poles always win, whichever blocks carry them, and so do their opposites.
+pub proof fn the_cards_poles_win(card: Tray, attempt: Tray) {
+  require has_same_poles(card, attempt)
+  claim if judge(card, attempt) returns verdict { verdict == :matched(0) }
+
+  if gaps_between(card, attempt) returns gaps {
+    prove every gap in gaps { gap.degrees == 0 } by {
+      field.the_same_poles_give_the_same_slant(card, attempt, gap.point)
+    }
+  }
+}
+
+pub proof fn only_the_poles_are_judged(card: Tray, first: Tray, second: Tray) {
+  require has_same_poles(first, second)
+  claim if judge(card, first) returns verdict and judge(card, second) returns other {
+    other == verdict
+  }
+
+  if gaps_between(card, first) returns gaps and gaps_between(card, second) returns others {
+    prove every i, gap in gaps { others[i] == gap } by {
+      field.the_same_poles_give_the_same_slant(first, second, gap.point)
+    }
+  }
 }

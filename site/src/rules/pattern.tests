@@ -30,6 +30,11 @@ test "another packing with the same pattern wins" {
   expect judge(level, packed(2, 2, [upright, upright.shifted(1, 0).reversed()])) == :matched(0)
 }
 
+test "blocks of other shapes win if their poles are on the card's cells" {
+  horseshoe = each(Block(:horseshoe), Block(:horseshoe).reversed())
+  expect judge(packed(3, 2, [Block(:bar)]), packed(3, 2, [horseshoe])) == :matched(0)
+}
+
 test "a pattern that's within the margin wins, though it isn't the card's" {
   rows = List.filled_by(29, row => Block(:bar).shifted(0, row))
   card = packed(3, 30, rows + [Block(:domino).shifted(0, 29)])
