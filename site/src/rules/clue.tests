@@ -29,3 +29,12 @@ test "reversing every pole changes no clue" (seed: u16, x: u16, y: u16) {
   expect nearest_clue(card, attempt.reversed(), ring) == nearest_clue(card, attempt, ring)
   expect nearest_clue(card, card.reversed(), ring) is none
 }
+
+test "every cell is searched for a clue, up to the far corner" {
+  (x, y) = (each(0..4), each(0..3))
+  domino = if x == 3 { Block(:domino).shifted(2, y) } else { Block(:domino).shifted(x, y) }
+  (with_domino, empty) = (packed(4, 3, [domino]), packed(4, 3, []))
+  cell = Cell { x, y }
+  expect nearest_clue(with_domino, empty, middle_of(cell)) == :missing_pole(cell)
+  expect nearest_clue(empty, with_domino, middle_of(cell)) == :stray_pole(cell)
+}
