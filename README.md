@@ -31,7 +31,8 @@ keys to where it doesn't fit is held askew above the tray. There it takes no cel
 field, and it goes to the rack if you choose another block or tap the paper.
 
 The browser remembers the fewest taps in which you've matched each card. A tap isn't counted if the
-tray is empty or hasn't changed. A half-filled tray isn't kept when you reload or change cards.
+tray is empty, or looks just as it did at the last tap, whatever moves came between. The count stops
+when the card is won. A half-filled tray isn't kept when you reload or change cards.
 
 ## The rules that it keeps
 

@@ -46,17 +46,13 @@ table explain(clue: Clue) -> Text {
 }
 
 fn describe_win(answer: Tray, tray: Tray) -> Str {
-  if is_same_packing(answer, tray) {
+  if tray.looks_like(answer) {
     "You found the very packing that the card was made from."
-  } else if is_same_packing(answer.reversed(), tray) {
+  } else if tray.looks_like(answer.reversed()) {
     "Every pole is the reverse of the card's, and filings can't tell the difference."
   } else {
     "The card was made from a different packing, but any that matches wins."
   }
-}
-
-fn is_same_packing(first: Tray, second: Tray) -> Bool {
-  first.laid().all(block => second.laid().any(other => other.looks_like(block)))
 }
 
 // What the player could do next.

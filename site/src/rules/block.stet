@@ -73,13 +73,21 @@ fn Block.greatest(self, measure: fn(Cell) -> Int) -> Int {
 
 pub fn Block.overlaps(self, other: Block) -> Bool { @cells.any(cell => other.cells.has(cell)) }
 
+pub spec fn is_look_alike(a: Block, b: Block) -> Bool {
+  a.north == b.north
+    and a.south == b.south
+    and every cell: Cell { a.cells.has(cell) == b.cells.has(cell) }
+}
+
 // Unlike `==`, this ignores the order of the cells, which depends on how a block was turned.
 pub fn Block.looks_like(self, other: Block) -> Bool {
+  claim result == is_look_alike(self, other)
+
   @north == other.north and @south == other.south and @has_same_cells(other)
 }
 
 pub fn Block.has_same_cells(self, other: Block) -> Bool {
-  @cells.size == other.cells.size and @cells.all(cell => other.cells.has(cell))
+  @cells.all(cell => other.cells.has(cell)) and other.cells.all(cell => @cells.has(cell))
 }
 
 pub fn Block.shifted(self, right: Int, down: Int) -> Block {

@@ -30,7 +30,7 @@ pub fn Game.selected_piece(self) -> Piece? { @tray.pieces[try @selected] }
 // This is none if the blocks have changed since the last tap.
 pub fn Game.verdict(self) -> Verdict? {
   settled = try @settled
-  if settled.tray.laid() == @tray.laid() { settled.verdict } else { none }
+  if settled.tray.looks_like(@tray) { settled.verdict } else { none }
 }
 
 // From a tap until the player next reaches for a block.

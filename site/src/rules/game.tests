@@ -42,6 +42,55 @@ test "a tap isn't counted if the tray is empty or unchanged, or the card is won"
   expect game.is_won and game.taps == 2
 }
 
+type Detour = undone | out_and_in | flipped_and_swapped | turned_and_swapped | twins_exchanged
+
+test "a tap isn't counted after moves that leave the tray as it was" {
+  var game = two_bars()
+  game.tap()
+  verdict = game.verdict()
+  game.select(1)
+  match each(Detour.all) {
+    :undone => {
+      game.nudge(0, -1)
+      game.undo()
+    }
+    :out_and_in => {
+      game.take_out()
+      lay(edit game, 1, 0, 2)
+    }
+    :flipped_and_swapped => for twist in [Twist.flip, :swap_poles] { game.twist(twist) }
+    :turned_and_swapped => for twist in [Twist.turn, :turn, :swap_poles] { game.twist(twist) }
+    :twins_exchanged => {
+      game.take_out()
+      lay(edit game, 0, 0, 2)
+      lay(edit game, 1, 0, 0)
+    }
+  }
+
+  expect game.verdict() == verdict
+  game.tap()
+  expect game.taps == 1
+}
+
+test "a tap is counted after any change since the last, even back to an earlier tray" {
+  var game = two_bars()
+  game.tap()
+  game.select(1)
+  match each(0..4) {
+    0 => game.nudge(0, -1)
+    1 => game.take_out()
+    2 => game.twist(:turn)
+    else => game.reverse_every_pole()
+  }
+
+  expect game.verdict() is none
+  game.tap()
+  expect game.taps == 2
+  game.undo()
+  game.tap()
+  expect game.taps == 3
+}
+
 test "a block with no room to turn waits in the hand until it fits again" {
   var game = two_bars()
   game.twist(:turn)

@@ -1,6 +1,6 @@
 // The tray and its blocks. Only this file can change one, so only this file has to keep blocks
 // apart.
-import ./block { Block, Cell }
+import ./block { Block, Cell, is_look_alike }
 
 // A block that's in the hand is held above the tray. It takes up no cell, and adds nothing to the
 // field.
@@ -157,6 +157,36 @@ pub fn Tray.with_another(self, block: Block) -> Tray? {
 // The blocks that are in the tray.
 pub fn Tray.laid(self) -> List<Block> {
   @pieces.filter(piece => piece.place == :in_tray).map(piece => piece.block)
+}
+
+// Each block that's in `part` has a look-alike in `whole`.
+spec fn is_part_of(part: Tray, whole: Tray) -> Bool {
+  every piece in part.pieces {
+    if piece.place == :in_tray {
+      any twin in whole.pieces {
+        twin.place == :in_tray and is_look_alike(twin.block, piece.block)
+      }
+    }
+  }
+}
+
+pub spec fn is_same_packing(a: Tray, b: Tray) -> Bool { is_part_of(a, b) and is_part_of(b, a) }
+
+// Unlike `==`, this ignores the rack, how each block got there, and which of two twins lies where.
+pub fn Tray.looks_like(self, other: Tray) -> Bool {
+  claim result == is_same_packing(self, other)
+
+  @has_blocks_of(other) and other.has_blocks_of(self)
+}
+
+fn Tray.has_blocks_of(self, other: Tray) -> Bool {
+  claim result == is_part_of(other, self)
+
+  other.pieces.all(piece => piece.place != :in_tray or @has_block(piece.block))
+}
+
+fn Tray.has_block(self, block: Block) -> Bool {
+  @pieces.any(piece => piece.place == :in_tray and piece.block.looks_like(block))
 }
 
 // Brings a block back over the tray, as far as its size allows.
