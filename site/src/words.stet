@@ -22,6 +22,14 @@ pub fn describe_piece(piece: Piece) -> Text {
 pub fn degrees(tenths: Int) -> Text { "{tenths / 10}.{tenths % 10}°" }
 
 pub fn report(game: Game, was_refused: Bool) -> Text {
+  // A miss is explained by the clue for its ring, and for the blocks that are now in the tray.
+  spec is_about_the_tap =
+    not was_refused and game.held() is none and not game.tray.laid().is_empty()
+  claim if is_about_the_tap and game.verdict() is some(:missed(_, ring)) {
+    nearest_clue(game.card.answer, game.tray, ring) is some(clue)
+      and result.ends_with(explain(clue))
+  }
+
   if was_refused {
     return "There's no room for it there. Blocks can't share a cell or cross the tray's wall."
   }
@@ -31,8 +39,10 @@ pub fn report(game: Game, was_refused: Bool) -> Text {
     some(:matched(_)) => "The filings match! {describe_win(game.card.answer, game.tray)}"
     some(:missed(_, ring)) => {
       clue = nearest_clue(game.card.answer, game.tray, ring)
-        else panic("the same poles give the same pattern")
-      "The ring marks the biggest difference. {explain(clue)}"
+
+      // Every miss has a clue, so the `never` can't be reached.
+      prove clue is not none
+      "The ring marks the biggest difference. {explain(clue else never)}"
     }
     none => guidance(game)
   }

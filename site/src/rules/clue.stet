@@ -42,6 +42,7 @@ pub spec fn is_true(clue: Clue, card: Tray, attempt: Tray) -> Bool {
 // The mistake that's nearest to the ring.
 pub fn nearest_clue(card: Tray, attempt: Tray, ring: Point) -> Clue? {
   claim if result is some(clue) { is_true(clue, card, attempt) }
+  claim (result is none) == has_same_poles(card, attempt)
 
   // If there's anything true to say, it gives a clue that's at least as near.
   claim every other: Clue {
@@ -50,6 +51,7 @@ pub fn nearest_clue(card: Tray, attempt: Tray, ring: Point) -> Clue? {
     }
   }
 
+  proof if is_faultless(card, attempt) { faultless_poles_are_the_cards(card, attempt) }
   all_clues(card, attempt).min_by(clue => remoteness(clue, ring))
 }
 
@@ -60,10 +62,7 @@ pub proof fn every_miss_has_a_clue(card: Tray, attempt: Tray) {
     clue is not none
   }
 
-  if is_faultless(card, attempt) {
-    faultless_poles_are_the_cards(card, attempt)
-    pattern.the_cards_poles_win(card, attempt)
-  }
+  if has_same_poles(card, attempt) { pattern.the_cards_poles_win(card, attempt) }
 }
 
 spec fn is_faultless(card: Tray, attempt: Tray) -> Bool {

@@ -3,7 +3,8 @@ import extra/undo { History }
 import ./block { Block, Cell }
 import ./card { Card }
 import ./pattern { Verdict, judge }
-import ./tray { Piece, Tray }
+import ./tray { Piece, Tray, is_same_packing }
+import ./poles { has_same_poles }
 
 pub type Twist = turn | flip | swap_poles
 
@@ -20,8 +21,21 @@ pub type Game {
   pub readonly is_won: Bool = false,
   history: History<Tray>,
 }
+  // What the paper shows is the verdict on the tray that was under it at the last tap.
+  claim if @settled is some(settled) {
+    judge(@card.answer, settled.tray) returns _
+      and settled.verdict == judge(@card.answer, settled.tray)
+  }
+  // Nothing but a tap can settle the filings, change the count or win, and that includes undo.
+  claim every method except [tap] {
+    @settled == old @settled and @taps == old @taps and @is_won == old @is_won
+  }
+  claim every method { @card == old @card }
 
 pub fn Game.new(take card: Card) -> Game {
+  claim result.card == card
+  claim result.settled is none and result.taps == 0 and not result.is_won
+
   Game { tray: card.starting_tray(), card, history: History<Tray>.new() }
 }
 
@@ -29,8 +43,23 @@ pub fn Game.selected_piece(self) -> Piece? { @tray.pieces[try @selected] }
 
 // This is none if the blocks have changed since the last tap.
 pub fn Game.verdict(self) -> Verdict? {
+  claim (result is none) == @has_changed()
+  claim if result is some(shown) and judge(@card.answer, @tray) returns verdict { shown == verdict }
+  claim if result is some(:missed(_, _)) { not has_same_poles(@card.answer, @tray) }
+
   settled = try @settled
-  if settled.tray.looks_like(@tray) { settled.verdict } else { none }
+  if not settled.tray.looks_like(@tray) { return none }
+  proof poles.the_same_packing_has_the_same_poles(settled.tray, @tray)
+  proof pattern.only_the_poles_are_judged(@card.answer, settled.tray, @tray)
+  proof if has_same_poles(@card.answer, @tray) {
+    pattern.the_cards_poles_win(@card.answer, settled.tray)
+  }
+
+  settled.verdict
+}
+
+spec fn Game.has_changed(self) -> Bool {
+  not (@settled is some(settled) and is_same_packing(settled.tray, @tray))
 }
 
 // From a tap until the player next reaches for a block.
@@ -47,6 +76,23 @@ pub fn Game.held(self) -> Int? { @tray.pieces.find_where(piece => piece.place ==
 pub fn Game.tap(edit self) {
   // A tap wins just when the pattern matches, and a win is never taken away.
   claim @is_won == (old @is_won or judge(@card.answer, @tray) is :matched(_))
+
+  // The filings, the figure and the ring are then those of the blocks that are now in the tray.
+  claim @settled == Settling { tray: @tray, verdict: judge(@card.answer, @tray) }
+  claim @verdict() == judge(@card.answer, @tray) and @is_showing_pattern()
+
+  // No block moves, except that one in the hand goes to the rack.
+  claim @tray.columns == old @tray.columns and @tray.rows == old @tray.rows
+  claim @tray.pieces.size == old @tray.pieces.size
+  claim every i, was in old @tray.pieces {
+    @tray.pieces[i] == was
+      or (was.place == :in_hand and @tray.pieces[i] == Piece { ..was, place: :on_rack })
+  }
+
+  // It's counted unless the tray is empty or unchanged, or the card has been won.
+  spec has_blocks = any piece in old @tray.pieces { piece.place == :in_tray }
+  spec is_counted = has_blocks and (old self).has_changed() and not old @is_won
+  claim @taps == old @taps + if is_counted { 1 } else { 0 }
 
   @select(none)
   is_new_try = @verdict() is none and not @tray.laid().is_empty()

@@ -194,3 +194,36 @@ test "no moves can bend a block, or leave one in the hand that isn't selected" (
     }
   }
 }
+
+// The tray as a player would describe it, with no trace of the order of its blocks or their cells.
+fn description(tray: Tray) -> List<Text> {
+  tray.laid()
+    .map(block => {
+      cells = block.cells.map(cell => cell.label()).sorted().join(" ")
+      "{cells}, north at {block.north.label()}, south at {block.south.label()}"
+    })
+    .sorted()
+}
+
+test "the tap count and the verdict agree with a plain model" (turns: List<(Move, Bool)>) {
+  var game = two_bars(), taps = 0, is_won = false
+  var last_tapped: List<Text>? = none
+  for (move, is_then_tapped) in turns {
+    selected = game.selected
+    before = description(game.tray)
+    if move is :select(index) { game.select(index % 2) } else { make(edit game, move) }
+    now = description(game.tray)
+    if move == :tap or is_then_tapped {
+      expect move != :tap or now == before
+      game.tap()
+      game.select(selected)
+      if not now.is_empty() and last_tapped != now and not is_won { taps += 1 }
+      if judge(game.card.answer, game.tray) is :matched(_) { is_won = true }
+      last_tapped = now
+    }
+
+    expect description(game.tray) == now and game.taps == taps and game.is_won == is_won
+    expect game.verdict()
+      == if last_tapped == now { judge(game.card.answer, game.tray) } else { none }
+  }
+}
