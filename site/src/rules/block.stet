@@ -90,11 +90,40 @@ pub fn Block.has_same_cells(self, other: Block) -> Bool {
   @cells.all(cell => other.cells.has(cell)) and other.cells.all(cell => @cells.has(cell))
 }
 
+// Two cells are as many steps apart as two others, along the same axes or with those exchanged.
+spec fn are_as_far_apart(a: Cell, b: Cell, c: Cell, d: Cell) -> Bool {
+  (across, down) = ((a.x - b.x).abs(), (a.y - b.y).abs())
+  (other_across, other_down) = ((c.x - d.x).abs(), (c.y - d.y).abs())
+  (across == other_across and down == other_down) or (across == other_down and down == other_across)
+}
+
+// The block hasn't been bent, stretched or given other cells for its poles.
+pub spec fn is_same_magnet(now: Block, was: Block) -> Bool {
+  opaque
+
+  now.shape == was.shape and now.cells.size == was.cells.size and every i, cell in now.cells {
+    (cell == now.north or cell == now.south)
+        == (was.cells[i] == was.north or was.cells[i] == was.south)
+      and every j, other in now.cells { are_as_far_apart(cell, other, was.cells[i], was.cells[j]) }
+  }
+}
+
+pub proof fn two_moves_keep_a_magnet(last: Block, between: Block, first: Block) {
+  about is_same_magnet(last, between), is_same_magnet(between, first)
+  claim if is_same_magnet(last, between) and is_same_magnet(between, first) {
+    is_same_magnet(last, first)
+  }
+}
+
 pub fn Block.shifted(self, right: Int, down: Int) -> Block {
+  claim is_same_magnet(result, self)
+
   @mapped(cell => Cell { x: cell.x + right, y: cell.y + down })
 }
 
 pub fn Block.moved_to(self, corner: Cell) -> Block {
+  claim is_same_magnet(result, self)
+
   from = @corner()
   @shifted(corner.x - from.x, corner.y - from.y)
 }
@@ -102,19 +131,23 @@ pub fn Block.moved_to(self, corner: Cell) -> Block {
 // A quarter turn clockwise, about the block's middle as nearly as whole cells allow. The division
 // rounds toward zero, so four turns bring the block back to where it began.
 pub fn Block.turned(self) -> Block {
+  claim is_same_magnet(result, self)
+
   slack = (@width() - @height()) / 2
   @mapped(cell => Cell { x: -cell.y, y: cell.x }).moved_to(@corner()).shifted(slack, -slack)
 }
 
 // The block turned over like a page, so that its left becomes its right.
 pub fn Block.flipped(self) -> Block {
+  claim is_same_magnet(result, self)
+
   @mapped(cell => Cell { x: -cell.x, y: cell.y }).moved_to(@corner())
 }
 
 // The block on the same cells, with north and south swapped.
 pub fn Block.reversed(self) -> Block {
   claim result.north == @south and result.south == @north
-  claim result.cells == @cells and result.shape == @shape
+  claim result.cells == @cells and is_same_magnet(result, self)
 
   Block { ..self, north: @south, south: @north }
 }

@@ -1,6 +1,6 @@
 // One card being played: the player's moves, and what the paper showed when it was last tapped.
 import extra/undo { History }
-import ./block { Block, Cell }
+import ./block { Block, Cell, is_same_magnet }
 import ./card { Card }
 import ./pattern { Verdict, judge }
 import ./tray { Piece, Tray, is_same_packing }
@@ -67,6 +67,8 @@ pub fn Game.is_showing_pattern(self) -> Bool { @selected is none and @verdict() 
 
 // A hand holds one block, so one that's still in it goes back to the rack.
 pub fn Game.select(edit self, index: Int?) {
+  claim @selected == index and is_same_packing(@tray, old @tray)
+
   if @held() is some(held) and index != held { @tray.put_on_rack(held, @tray.pieces[held].block) }
   @selected = index
 }
@@ -102,8 +104,25 @@ pub fn Game.tap(edit self) {
   if verdict is :matched(_) { @is_won = true }
 }
 
+// No piece has changed but the chosen one, and that's still the same magnet.
+spec fn only_moves(chosen: Int?, was: Tray, now: Tray) -> Bool {
+  now.columns == was.columns
+    and now.rows == was.rows
+    and now.pieces.size == was.pieces.size
+    and every i, piece in now.pieces {
+      if chosen == i {
+        is_same_magnet(piece.block, was.pieces[i].block)
+      } else {
+        piece == was.pieces[i]
+      }
+    }
+}
+
 // Lays the selected block with its corner on a cell, or returns false if there's no room there.
 pub fn Game.lay_at(edit self, corner: Cell) -> Bool {
+  claim only_moves(old @selected, old @tray, @tray)
+  claim result or @tray == old @tray
+
   index = @selected else return false
   block = @tray.pieces[index].block.moved_to(corner)
   if not @tray.has_room(index, block) { return false }
@@ -112,6 +131,8 @@ pub fn Game.lay_at(edit self, corner: Cell) -> Bool {
 }
 
 pub fn Game.take_out(edit self) {
+  claim only_moves(old @selected, old @tray, @tray)
+
   index = @selected else return
   @put_on_rack(index, @tray.pieces[index].block)
 }
@@ -119,6 +140,8 @@ pub fn Game.take_out(edit self) {
 // A block in the tray shuffles over if it has to. If it fits nowhere near, it stays in the hand, so
 // that it can be twisted again.
 pub fn Game.twist(edit self, twist: Twist) {
+  claim only_moves(old @selected, old @tray, @tray)
+
   index = @selected else return
   piece = @tray.pieces[index]
   twisted = match twist {
@@ -134,6 +157,8 @@ pub fn Game.twist(edit self, twist: Twist) {
 
 // Moves the selected block by a cell. One on the rack comes into the tray instead.
 pub fn Game.nudge(edit self, right: Int, down: Int) {
+  claim only_moves(old @selected, old @tray, @tray)
+
   index = @selected else return
   piece = @tray.pieces[index]
   if piece.place == :on_rack {
@@ -145,6 +170,8 @@ pub fn Game.nudge(edit self, right: Int, down: Int) {
 }
 
 pub fn Game.reverse_every_pole(edit self) {
+  claim @tray == (old @tray).reversed()
+
   @history.change(edit @tray, tray => tray = tray.reversed())
 }
 
@@ -171,6 +198,8 @@ fn Game.put_on_rack(edit self, index: Int, block: Block) {
 
 // Every position in which the tray has room for this block, nearest first.
 fn openings(tray: Tray, index: Int, block: Block) -> List<Block> {
+  claim every opening in result { is_same_magnet(opening, block) }
+
   from = block.corner()
   tray.cells()
     .sorted_by(corner => (corner.x - from.x).abs() + (corner.y - from.y).abs())

@@ -186,6 +186,7 @@ test "no moves can bend a block, or leave one in the hand that isn't selected" (
   game.select(0)
   for move in moves {
     make(edit game, move)
+    expect (game.tray.columns, game.tray.rows, game.tray.pieces.size) == (4, 4, 4)
     for index, piece in game.tray.pieces {
       expect piece.place != :in_hand or game.selected == index
       original = game.card.starting_tray().pieces[index].block
