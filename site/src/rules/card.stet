@@ -28,6 +28,15 @@ pub fn CardId.parse(code: Str) -> CardId? {
   :dealt(try TraySize.from_name(size), try u32.of(try seed.to_int()))
 }
 
+pub proof fn a_code_reads_back(id: CardId) { claim CardId.parse(id.code()) == id }
+
+pub proof fn cards_have_their_own_codes(first: CardId, second: CardId) {
+  claim first == second or first.code() != second.code()
+
+  a_code_reads_back(first)
+  a_code_reads_back(second)
+}
+
 // `answer` is the packing that the card's pattern was made from. Others may match it too.
 pub data Card { id: CardId, title: Text, tip: Text, answer: Tray }
 
@@ -50,6 +59,15 @@ pub fn Card.new(id: CardId) -> Card {
 
 // The card's blocks on the rack, in an order and in poses that give nothing away.
 pub fn Card.starting_tray(self) -> Tray {
+  claim result.columns == @answer.columns and result.rows == @answer.rows
+  claim every piece in result.pieces { piece.place == :on_rack }
+  claim is_permutation(
+    result.pieces.map(piece => piece.block.shape),
+    @answer.pieces.map(piece => piece.block.shape),
+  )
+
   shapes = @answer.pieces.map(piece => piece.block.shape).sorted_by(shape => Int(shape))
-  Tray(@answer.columns, @answer.rows, shapes.map(shape => Block(shape)))
+  tray = Tray(@answer.columns, @answer.rows, shapes.map(shape => Block(shape)))
+  prove tray.pieces.map(piece => piece.block.shape) == shapes
+  tray
 }

@@ -11,6 +11,14 @@ pub fn Scores.new() -> Scores { Scores {} }
 pub fn Scores.best(self, id: CardId) -> Int? { @fewest_taps.get(id.code()) }
 
 pub fn Scores.record(edit self, id: CardId, taps: Int) {
+  // A card keeps its fewest taps, and no other card's score changes.
+  claim @best(id) == min(taps, (old self).best(id) else taps)
+  claim every other: CardId { other == id or @best(other) == (old self).best(other) }
+
+  prove every other: CardId { other == id or other.code() != id.code() } by {
+    card.cards_have_their_own_codes(id, other)
+  }
+
   @fewest_taps[id.code()] = min(taps, @best(id) else taps)
 }
 
