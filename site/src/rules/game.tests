@@ -1,3 +1,4 @@
+import ./card { TraySize }
 import ./course { lessons }
 
 fn lay(edit game: Game, index: Int, x: Int, y: Int) {
@@ -151,6 +152,13 @@ test "every lesson can be won by a player's moves, with its poles either way rou
   for block in goal.laid() { copy_block(edit game, block) }
   game.tap()
   expect game.is_won
+}
+
+test "so can a dealt card" (size: TraySize, seed: u32) {
+  var game = Game(Card(:dealt(size, seed)))
+  for block in game.card.answer.laid() { copy_block(edit game, block) }
+  game.tap()
+  expect game.is_won and game.taps == 1
 }
 
 type Small = Int where 0 <= it <= 3

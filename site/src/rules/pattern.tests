@@ -1,4 +1,5 @@
 import ./block { Block, Cell }
+import ./card { Card, TraySize }
 import ./helpers { packed }
 
 expect angle_between(10, 40) == 30
@@ -61,4 +62,60 @@ test "the samples cover the tray evenly, and every ring holds as many" {
     and centers.last() == Point { x: 2000, y: 1200 }
   ones = points.map(point => Gap { point, degrees: 1 })
   expect centers.all(center => total_in_ring(ones, center) == 32)
+}
+
+// A plain model of README.md's rules, in floating point and measured in cells. It shares no code
+// with the judge.
+fn model_field(tray: Tray, x: F64, y: F64) -> (F64, F64) {
+  var across = 0.0, down = 0.0
+  for block in tray.laid() {
+    for (pole, charge) in [(block.north, 1.0), (block.south, -1.0)] {
+      (right, below) = (x - F64(pole.x) - 0.5, y - F64(pole.y) - 0.5)
+      strength = charge / right.hypot(below)
+      across += strength * below.atan2(right).cos()
+      down += strength * below.atan2(right).sin()
+    }
+  }
+
+  (across, down)
+}
+
+data ModelGap { x: F64, y: F64, degrees: F64 }
+
+fn model_gaps(card: Tray, attempt: Tray) -> List<ModelGap> {
+  var gaps = List<ModelGap>()
+  for row in -1..=4 * card.rows {
+    for column in -1..=4 * card.columns {
+      (x, y) = ((F64(column) + 0.5) / 4.0, (F64(row) + 0.5) / 4.0)
+      (a, b) = (model_field(card, x, y), model_field(attempt, x, y))
+      angle = (a.0 * b.1 - a.1 * b.0).abs().atan2((a.0 * b.0 + a.1 * b.1).abs())
+      gaps.push(ModelGap { x, y, degrees: angle.to_degrees() })
+    }
+  }
+
+  gaps
+}
+
+fn average(gaps: [ModelGap]) -> F64 { gaps.map(gap => gap.degrees).sum() / F64(gaps.size) }
+
+fn average_near(gaps: [ModelGap], x: F64, y: F64) -> F64 {
+  average(gaps.filter(gap => (gap.x - x).hypot(gap.y - y) <= 0.75))
+}
+
+// The judge rounds each slant to a whole degree, and its figure up to a tenth. The model doesn't.
+test "the figure and the ring agree with a plain model, on full and partly filled trays" {
+  (size, seed) = (each(TraySize.all), u32(each(0..8)))
+  card = Card(:dealt(size, seed)).answer
+  blocks = Card(:dealt(size, seed + 100)).answer.laid()
+  attempt = packed(size.columns, size.rows, blocks[..each(1, blocks.size)])
+  :missed(tenths, ring) = judge(card, attempt) else panic("different deals shouldn't match")
+  gaps = model_gaps(card, attempt)
+  expect -0.1 < F64(tenths) / 10.0 - average(gaps) < 0.2
+
+  in_ring = average_near(gaps, F64(ring.x) / F64(units_per_cell), F64(ring.y) / F64(units_per_cell))
+  for y in 1..2 * size.rows {
+    for x in 1..2 * size.columns {
+      expect average_near(gaps, F64(x) / 2.0, F64(y) / 2.0) < in_ring + 0.3
+    }
+  }
 }
