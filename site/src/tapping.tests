@@ -72,6 +72,44 @@ test "the ring and its clue are about the block that's wrong" {
   expect status(tab).ends_with("You have a pole at A1, where the card has no burst.")
 }
 
+// After the same miss, the hook is mended and the domino taken out. A separate program gave the new
+// gap, and a ring on C3, which is at (360, 360).
+test "a move dims the figure, dashes the ring and drops the clue, and a tap renews them all" {
+  set_time_limit(120s)
+  tab = open("/?card=4")
+  press(tab, "2 down 1 r down right right right down t")
+  wait(200ms)
+  expect tab.count(css(".gauge.stale")) == 0 and is_red(color(tab, "#hand", 328, 196))
+
+  press(tab, "2 f 1 backspace")
+  wait(200ms)
+  expect tab.count(css(".gauge.stale")) == 1 and tab.texts(css("#gap")) == ["36.7° off"]
+  expect is_red(color(tab, "#hand", 330, 186)) and not is_red(color(tab, "#hand", 328, 196))
+  expect status(tab) == "1 block to go. You can tap the paper at any time."
+
+  press(tab, "t")
+  wait(200ms)
+  expect blocks(tab) == ["domino, on the rack", "hook, north at C1, south at A2"]
+  expect tab.count(css(".gauge.stale")) == 0 and tab.texts(css("#gap")) == ["18.0° off"]
+  expect status(tab).ends_with("On the card, lines burst out of D3, so a pole belongs there.")
+  for canvas in ["#card-marks", "#hand"] {
+    expect is_red(color(tab, canvas, 270, 360)) and is_red(color(tab, canvas, 450, 360))
+    expect not is_red(color(tab, canvas, 330, 186))
+  }
+}
+
+test "taps on an empty or unchanged tray stay out of the score, and a miss saves none" {
+  set_time_limit(120s)
+  tab = open("/?card=2")
+  press(tab, "t")
+  expect tab.texts(css("#taps")) == ["0 taps"]
+  press(tab, "{parallel_bars} t 2 f s t")
+  expect tab.texts(css("#taps")) == ["1 tap"] and tab.is_visible("Cards 0/12")
+  press(tab, "2 s t")
+  tab.click("Cards 1/12")
+  expect tab.texts(css(".thumbnail small"))[..2] == ["Not matched yet", "Matched in 2 taps"]
+}
+
 test "with reduced motion, the filings settle at once" {
   tab = open("/")
   tab.set_reduced_motion(true)
