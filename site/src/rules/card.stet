@@ -30,13 +30,6 @@ pub fn CardId.parse(code: Str) -> CardId? {
 
 pub proof fn a_code_reads_back(id: CardId) { claim CardId.parse(id.code()) == id }
 
-pub proof fn cards_have_their_own_codes(first: CardId, second: CardId) {
-  claim first == second or first.code() != second.code()
-
-  a_code_reads_back(first)
-  a_code_reads_back(second)
-}
-
 // `answer` is the packing that the card's pattern was made from. Others may match it too.
 pub data Card { id: CardId, title: Text, tip: Text, answer: Tray }
 

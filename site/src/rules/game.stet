@@ -3,8 +3,8 @@ import extra/undo { History }
 import ./block { Block, Cell, is_same_magnet }
 import ./card { Card }
 import ./pattern { Verdict, judge }
-import ./tray { Piece, Tray, is_same_packing }
 import ./poles { has_same_poles }
+import ./tray { Piece, Tray, is_same_packing }
 
 pub type Twist = turn | flip | swap_poles
 
@@ -49,6 +49,8 @@ pub fn Game.verdict(self) -> Verdict? {
 
   settled = try @settled
   if not settled.tray.looks_like(@tray) { return none }
+
+  // The same packing has the same poles, and only the poles are judged.
   proof poles.the_same_packing_has_the_same_poles(settled.tray, @tray)
   proof pattern.only_the_poles_are_judged(@card.answer, settled.tray, @tray)
   proof if has_same_poles(@card.answer, @tray) {

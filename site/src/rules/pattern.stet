@@ -104,7 +104,6 @@ fn lattice(across: Int, down: Int, start: Int, spacing: Int) -> List<Point> {
   } by {
     x = (point.x - start) / spacing
     y = (point.y - start) / spacing
-    tray.reading_order(x, y, across, down)
     prove points[y * across + x] == point
   }
 

@@ -15,10 +15,6 @@ pub fn Scores.record(edit self, id: CardId, taps: Int) {
   claim @best(id) == min(taps, (old self).best(id) else taps)
   claim every other: CardId { other == id or @best(other) == (old self).best(other) }
 
-  prove every other: CardId { other == id or other.code() != id.code() } by {
-    card.cards_have_their_own_codes(id, other)
-  }
-
   @fewest_taps[id.code()] = min(taps, @best(id) else taps)
 }
 

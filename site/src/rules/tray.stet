@@ -63,19 +63,10 @@ pub fn Tray.cells(self) -> List<Cell> {
   prove every cell: Cell {
     if @has_cell(cell) { cells.has(cell) }
   } by {
-    reading_order(cell.x, cell.y, @columns, @rows)
     prove cells[cell.y * @columns + cell.x] == cell
   }
 
   cells
-}
-
-// Counting along the rows of a grid reaches each place in it.
-pub proof fn reading_order(x: Int, y: Int, across: Int, down: Int) {
-  require 0 <= x < across and 0 <= y < down
-
-  spec index = y * across + x
-  claim 0 <= index < across * down and index % across == x and index / across == y
 }
 
 fn Tray.has_cell(self, cell: Cell) -> Bool { 0 <= cell.x < @columns and 0 <= cell.y < @rows }
