@@ -85,7 +85,7 @@ pub fn Game.tap(edit self) {
   claim @settled == Settling { tray: @tray, verdict: judge(@card.answer, @tray) }
   claim @verdict() == judge(@card.answer, @tray) and @is_showing_pattern()
 
-  // No block moves, except that one in the hand goes to the rack.
+  // No block moves, except from the hand to the rack.
   claim @tray.columns == old @tray.columns and @tray.rows == old @tray.rows
   claim @tray.pieces.size == old @tray.pieces.size
   claim every i, was in old @tray.pieces {
@@ -124,6 +124,15 @@ spec fn only_moves(chosen: Int?, was: Tray, now: Tray) -> Bool {
 pub fn Game.lay_at(edit self, corner: Cell) -> Bool {
   claim only_moves(old @selected, old @tray, @tray)
   claim result or @tray == old @tray
+  claim every index, was in old @tray.pieces {
+    if old @selected == index {
+      moved = was.block.moved_to(corner)
+      result == (old @tray).has_room(index, moved)
+        and if result {
+          @tray.pieces[index] == Piece { block: moved, place: :in_tray }
+        }
+    }
+  }
 
   index = @selected else return false
   block = @tray.pieces[index].block.moved_to(corner)
