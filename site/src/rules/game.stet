@@ -67,9 +67,21 @@ spec fn Game.has_changed(self) -> Bool {
 // From a tap until the player next reaches for a block.
 pub fn Game.is_showing_pattern(self) -> Bool { @selected is none and @verdict() is not none }
 
+// No block moves, except from the hand to the rack.
+spec fn stay_put(was: Tray, now: Tray) -> Bool {
+  now.columns == was.columns
+    and now.rows == was.rows
+    and now.pieces.size == was.pieces.size
+    and every i, piece in was.pieces {
+      now.pieces[i] == piece
+        or (piece.place == :in_hand and now.pieces[i] == Piece { ..piece, place: :on_rack })
+    }
+}
+
 // A hand holds one block, so one that's still in it goes back to the rack.
 pub fn Game.select(edit self, index: Int?) {
   claim @selected == index and is_same_packing(@tray, old @tray)
+  claim stay_put(old @tray, @tray)
 
   if @held() is some(held) and index != held { @tray.put_on_rack(held, @tray.pieces[held].block) }
   @selected = index
@@ -85,13 +97,8 @@ pub fn Game.tap(edit self) {
   claim @settled == Settling { tray: @tray, verdict: judge(@card.answer, @tray) }
   claim @verdict() == judge(@card.answer, @tray) and @is_showing_pattern()
 
-  // No block moves, except from the hand to the rack.
-  claim @tray.columns == old @tray.columns and @tray.rows == old @tray.rows
-  claim @tray.pieces.size == old @tray.pieces.size
-  claim every i, was in old @tray.pieces {
-    @tray.pieces[i] == was
-      or (was.place == :in_hand and @tray.pieces[i] == Piece { ..was, place: :on_rack })
-  }
+  // It leaves those blocks where they lay.
+  claim stay_put(old @tray, @tray)
 
   // It's counted unless the tray is empty or unchanged, or the card has been won.
   spec has_blocks = any piece in old @tray.pieces { piece.place == :in_tray }
