@@ -111,6 +111,11 @@ fn lattice(across: Int, down: Int, start: Int, spacing: Int) -> List<Point> {
 }
 
 pub fn gaps_between(card: Tray, attempt: Tray) -> List<Gap> {
+  claim result.map(gap => gap.point) == sample_points(card.columns, card.rows)
+  claim every gap in result {
+    gap.degrees == angle_between(slant_at(card, gap.point), slant_at(attempt, gap.point))
+  }
+
   sample_points(card.columns, card.rows).map(point => gap_at(card, attempt, point))
 }
 
