@@ -49,25 +49,58 @@ distance, and the rest of its metal has no effect.
 
 These hold for every call that returns. It isn't proved that the code never panics.
 
-- No block in the tray crosses its wall or shares a cell. Laying a block succeeds exactly when its
-  cells are inside and free, and moves no other block.
+**Blocks**
+- A block's two poles are on two of its own cells. No block in the tray crosses its wall or shares a
+  cell, so no pole does either.
+- Laying a block succeeds exactly when its cells are inside and free.
+- Moving, turning or flipping a block, or swapping its poles, never bends it and moves no other
+  block. Which way it turns and where it ends up are only tested.
+- A card starts with an empty tray of its own size, and its own shapes on the rack.
+
+**Judging**
+- The field is the sum of the pushes and pulls of the poles in the tray, each rounded to a whole
+  number. Turning that into a slant in degrees is only tested.
 - Reversing every pole changes the slant of the field at no point, and changes neither the verdict,
   the average gap nor the ring.
-- A tap wins exactly when the measured gaps average 3° or less, and the figure in the verdict is on
-  the same side of the margin. A card's own packing always matches it.
-- Of the places where the ring may go, none holds more of the measured difference.
-- A clue is true of the poles that were found on the card and in the tray.
+- The gaps are the angles between the two slants, at just the points that rule 3 names. A tap wins
+  exactly when they average no more than the margin, and the figure is that average, rounded up to
+  a tenth of a degree. A test holds the margin at 3°.
+- A tray with the card's poles and no others always wins, whichever blocks carry them, and so does
+  one with all of them reversed.
+- The ring is centered inside the tray, on a cell, between two or where four meet. No other such
+  place holds more of the difference. Adding up what a ring holds is only tested.
+- Every miss has a clue. It's true of the poles on the card and in the tray, and no true clue is
+  nearer to the ring.
+
+**Tapping**
+- A tap leaves the blocks in the tray where they lay. Its figure and ring come from judging those
+  blocks, and count as current exactly while the tray looks as it did then.
+- While a miss is current, the message ends with the clue for that ring and those blocks, unless
+  the tray is empty, a block is held or a drop was just refused. A clue's wording is only tested.
+- A tap adds one to the count, unless the tray is empty or unchanged or the card is won, and then it
+  adds none. No other move, not even undo, changes the count, the last verdict or a win.
+- Recording a score keeps that card's fewest taps, and changes no other card's. When the page
+  records one, and saving it, are only tested.
+
+### What's checked as it runs
+
+These panic if they're false, and the tests try every shape and lesson, and many deals.
+
+- A shape's picture has an N and an S, and a tray has at least one row and column.
+- A lesson's diagram is a packing of known shapes, and a deal finds a packing.
 
 ### What's only tested
 
-- The field's formula, the angles, where gaps are measured, where the ring may go and what it holds.
-  The tests use figures that were worked out by hand or by a separate program.
-- Finding the poles for a clue, choosing the nearest clue, and putting it into words.
-- Turns and flips keep a block's shape. Every lesson can be won, and not with a block left out or
-  with just one of several reversed. Dealt cards fill their trays.
+- The jobs that are named above. The figure and the ring are compared with a plain model in floating
+  point, and with figures that were worked out by hand or by a separate program.
+- Undo brings back the earlier tray, and a held block goes to the rack at a tap or another choice.
+- Lessons and dealt cards can be won by a player's moves, and not with an empty tray, with a block
+  left out or with just one of several reversed. Dealt cards fill their trays, and a link keeps
+  dealing the same card. Only a sample of the deals is tried.
 - The filings that are drawn follow the field that's judged, and don't move when every pole is
   reversed. They're left a little ragged on purpose, most of all where the field is weak.
-- The page itself: dragging, keys, undo, what's drawn, the tap count, saved scores and addresses.
+- The page itself: that keys and gestures make the right moves, and that it draws the game's blocks,
+  figure, ring, message and count. After a move the old figure is dimmed, and its ring is dashed.
 
 No test listens to the sounds.
 
@@ -75,7 +108,8 @@ No test listens to the sounds.
 
 It's all in site/src.
 
-- rules/ has the blocks, the tray, the field, the judging and the cards. All the claims are here.
+- rules/ has the blocks, the tray, the field, the judging and the cards. All the claims are here,
+  apart from the one on the message, in words.stet.
 - picture/ works out where things are drawn, and draws them.
 - commands.stet and grip.stet turn keys and gestures into moves, and play.stet holds the game.
 - app.stet and views/ have the markup, and words.stet has the page's messages.

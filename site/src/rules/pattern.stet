@@ -39,8 +39,7 @@ pub fn angle_between(first: Slant?, second: Slant?) -> Int {
 }
 
 // The points at which patterns are compared. They go one step past the tray's edge, so that every
-// ring holds as many of them as any other.
-// Each is in the middle of a sixteenth of a cell.
+// ring holds as many of them as any other. Each is in the middle of a sixteenth of a cell.
 spec fn is_sample(point: Point, columns: Int, rows: Int) -> Bool {
   eighth = units_per_cell / 8
   is_within_reach = -eighth <= point.x <= columns * units_per_cell + eighth
