@@ -110,6 +110,16 @@ test "taps on an empty or unchanged tray stay out of the score, and a miss saves
   expect tab.texts(css(".thumbnail small"))[..2] == ["Not matched yet", "Matched in 2 taps"]
 }
 
+test "reversing every pole after a miss keeps its clue, and isn't another try" {
+  set_time_limit(120s)
+  tab = open("/?card=2")
+  press(tab, "{parallel_bars} t shift+s t")
+  expect tab.texts(css("#taps")) == ["1 tap"]
+  press(tab, "shift+s")
+  expect tab.count(css(".gauge.stale")) == 0
+  expect status(tab).ends_with("On the card, A1 and A3 attract. Yours are alike, and repel.")
+}
+
 test "with reduced motion, the filings settle at once" {
   tab = open("/")
   tab.set_reduced_motion(true)
