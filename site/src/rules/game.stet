@@ -113,6 +113,12 @@ pub fn Game.tap(edit self) {
   if verdict is :matched(_) { @is_won = true }
 }
 
+// Reversing every pole is the same answer to the game, as it is to the judge. It never makes a
+// verdict stale or a stale one current, and so makes no difference to whether a tap is counted.
+pub proof fn reversing_every_pole_is_no_change(game: Game) {
+  claim Game { ..game, tray: game.tray.reversed() }.has_changed() == game.has_changed()
+}
+
 // No piece has changed but the chosen one, and that's still the same magnet.
 spec fn only_moves(chosen: Int?, was: Tray, now: Tray) -> Bool {
   now.columns == was.columns
