@@ -31,8 +31,9 @@ keys to where it doesn't fit is held askew above the tray. There it takes no cel
 field, and it goes to the rack if you choose another block or tap the paper.
 
 The browser remembers the fewest taps in which you've matched each card. A tap isn't counted if the
-tray is empty, or looks just as it did at the last tap, whatever moves came between. The count stops
-when the card is won. A half-filled tray isn't kept when you reload or change cards.
+tray is empty or unchanged. It's unchanged if it looks just as it did at the last tap, or would with
+every pole reversed, whatever moves came between. The count stops when the card is won. A
+half-filled tray isn't kept when you reload or change cards.
 
 ## The rules that it keeps
 
@@ -74,7 +75,8 @@ These hold for every call that returns. It isn't proved that the code never pani
 
 **Tapping**
 - A tap leaves the blocks in the tray where they lay. Its figure and ring come from judging those
-  blocks, and count as current exactly while the tray looks as it did then.
+  blocks, and count as current exactly while the tray is unchanged. Reversing every pole is no
+  change.
 - While a miss is current, the message ends with the clue for that ring and those blocks, unless
   the tray is empty, a block is held or a drop was just refused. A clue's wording is only tested.
 - A tap adds one to the count, unless the tray is empty or unchanged or the card is won, and then it

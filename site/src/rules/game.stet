@@ -4,7 +4,7 @@ import ./block { Block, Cell, is_same_magnet }
 import ./card { Card }
 import ./pattern { Verdict, judge }
 import ./poles { has_same_poles }
-import ./tray { Piece, Tray, is_same_packing }
+import ./tray { Piece, Tray, is_same_answer, is_same_packing }
 
 pub type Twist = turn | flip | swap_poles
 
@@ -41,17 +41,17 @@ pub fn Game.new(take card: Card) -> Game {
 
 pub fn Game.selected_piece(self) -> Piece? { @tray.pieces[try @selected] }
 
-// This is none if the blocks have changed since the last tap.
+// This is none if the blocks have changed since the last tap, other than by reversing every pole.
 pub fn Game.verdict(self) -> Verdict? {
   claim (result is none) == @has_changed()
   claim if result is some(shown) and judge(@card.answer, @tray) returns verdict { shown == verdict }
   claim if result is some(:missed(_, _)) { not has_same_poles(@card.answer, @tray) }
 
   settled = try @settled
-  if not settled.tray.looks_like(@tray) { return none }
+  if not settled.tray.counts_as(@tray) { return none }
 
-  // The same packing has the same poles, and only the poles are judged.
-  proof poles.the_same_packing_has_the_same_poles(settled.tray, @tray)
+  // The same answer has the same poles, and only the poles are judged.
+  proof poles.the_same_answer_has_the_same_poles(settled.tray, @tray)
   proof pattern.only_the_poles_are_judged(@card.answer, settled.tray, @tray)
   proof if has_same_poles(@card.answer, @tray) {
     pattern.the_cards_poles_win(@card.answer, settled.tray)
@@ -61,7 +61,7 @@ pub fn Game.verdict(self) -> Verdict? {
 }
 
 spec fn Game.has_changed(self) -> Bool {
-  not (@settled is some(settled) and is_same_packing(settled.tray, @tray))
+  not (@settled is some(settled) and is_same_answer(settled.tray, @tray))
 }
 
 // From a tap until the player next reaches for a block.

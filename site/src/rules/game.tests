@@ -43,9 +43,16 @@ test "a tap isn't counted if the tray is empty or unchanged, or the card is won"
   expect game.is_won and game.taps == 2
 }
 
-type Detour = undone | out_and_in | flipped_and_swapped | turned_and_swapped | twins_exchanged
+type Detour =
+  | undone
+  | out_and_in
+  | flipped_and_swapped
+  | turned_and_swapped
+  | twins_exchanged
+  | all_reversed
+  | each_swapped
 
-test "a tap isn't counted after moves that leave the tray as it was" {
+test "a tap isn't counted after moves that leave the same answer in the tray" {
   var game = two_bars()
   game.tap()
   verdict = game.verdict()
@@ -66,6 +73,11 @@ test "a tap isn't counted after moves that leave the tray as it was" {
       lay(edit game, 0, 0, 2)
       lay(edit game, 1, 0, 0)
     }
+    :all_reversed => game.reverse_every_pole()
+    :each_swapped => for index in 0..2 {
+      game.select(index)
+      game.twist(:swap_poles)
+    }
   }
 
   expect game.verdict() == verdict
@@ -81,7 +93,10 @@ test "a tap is counted after any change since the last, even back to an earlier 
     0 => game.nudge(0, -1)
     1 => game.take_out()
     2 => game.twist(:turn)
-    else => game.reverse_every_pole()
+    else => {
+      game.reverse_every_pole()
+      game.nudge(0, -1)
+    }
   }
 
   expect game.verdict() is none
@@ -205,18 +220,21 @@ test "no moves can bend a block, or leave one in the hand that isn't selected" (
 }
 
 // The tray as a player would describe it, with no trace of the order of its blocks or their cells.
-fn description(tray: Tray) -> List<Text> {
+fn description(tray: Tray, is_reversed: Bool = false) -> List<Text> {
   tray.laid()
     .map(block => {
       cells = block.cells.map(cell => cell.label()).sorted().join(" ")
-      "{cells}, north at {block.north.label()}, south at {block.south.label()}"
+      poles = if is_reversed { [block.south, block.north] } else { [block.north, block.south] }
+      "{cells}, north at {poles[0].label()}, south at {poles[1].label()}"
     })
     .sorted()
 }
 
 test "the tap count and the verdict agree with a plain model" (turns: List<(Move, Bool)>) {
   var game = two_bars(), taps = 0, is_won = false
-  var last_tapped: List<Text>? = none
+
+  // The tray at the last tap, both ways round.
+  var last_tapped = List<List<Text>>()
   for (move, is_then_tapped) in turns {
     selected = game.selected
     before = description(game.tray)
@@ -226,13 +244,13 @@ test "the tap count and the verdict agree with a plain model" (turns: List<(Move
       expect move != :tap or now == before
       game.tap()
       game.select(selected)
-      if not now.is_empty() and last_tapped != now and not is_won { taps += 1 }
+      if not now.is_empty() and not last_tapped.has(now) and not is_won { taps += 1 }
       if judge(game.card.answer, game.tray) is :matched(_) { is_won = true }
-      last_tapped = now
+      last_tapped = [now, description(game.tray, is_reversed: true)]
     }
 
     expect description(game.tray) == now and game.taps == taps and game.is_won == is_won
     expect game.verdict()
-      == if last_tapped == now { judge(game.card.answer, game.tray) } else { none }
+      == if last_tapped.has(now) { judge(game.card.answer, game.tray) } else { none }
   }
 }

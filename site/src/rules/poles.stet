@@ -1,6 +1,6 @@
 // Where the poles in a tray are, whichever blocks carry them.
 import ./block { Cell }
-import ./tray { Piece, Tray, is_same_packing }
+import ./tray { Piece, Tray, is_same_answer }
 
 pub type Pole = north | south
 
@@ -43,8 +43,8 @@ pub fn pole_at(tray: Tray, cell: Cell) -> Pole? {
   none
 }
 
-pub proof fn the_same_packing_has_the_same_poles(first: Tray, second: Tray) {
-  require is_same_packing(first, second)
+pub proof fn the_same_answer_has_the_same_poles(first: Tray, second: Tray) {
+  require is_same_answer(first, second)
   claim has_same_poles(first, second)
 }
 

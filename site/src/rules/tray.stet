@@ -170,6 +170,17 @@ pub fn Tray.looks_like(self, other: Tray) -> Bool {
   @has_blocks_of(other) and other.has_blocks_of(self)
 }
 
+// Filings have no arrows, so a packing is the same answer with every pole reversed.
+pub spec fn is_same_answer(a: Tray, b: Tray) -> Bool {
+  is_same_packing(a, b) or is_same_packing(a.reversed(), b)
+}
+
+pub fn Tray.counts_as(self, other: Tray) -> Bool {
+  claim result == is_same_answer(self, other)
+
+  @looks_like(other) or @reversed().looks_like(other)
+}
+
 fn Tray.has_blocks_of(self, other: Tray) -> Bool {
   claim result == is_part_of(other, self)
 
