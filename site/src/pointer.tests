@@ -26,6 +26,17 @@ test "a block that's dropped on another goes back, and the page says why" {
   expect not status(tab).starts_with("There's no room")
 }
 
+test "a block that's turned on the way and then refused goes back to where it lay" {
+  tab = open("/?card=2")
+  press(tab, "1 down 2 down down")
+  point_at(tab, 300, 360)
+  tab.pointer_down()
+  point_at(tab, 300, 240)
+  press(tab, "r")
+  tab.pointer_up()
+  expect blocks(tab) == [top_bar, "bar, north at A3, south at C3"]
+}
+
 test "one click chooses a block, and a second turns it" {
   tab = open("/")
   drag(tab, (300, 545), (300, 240))
