@@ -26,9 +26,10 @@ It's written in Stet, whose pages are experimental. It has only been tried in Ch
 | Take it out | Drag it off the paper | Backspace |
 | Settle the filings | Press the paper where there's no block, or **Tap the paper** | T |
 
-A block that's dropped where it doesn't fit goes back. One that's turned, flipped or moved by the
-keys to where it doesn't fit is held askew above the tray. There it takes no cell and makes no
-field, and it goes to the rack if you choose another block or tap the paper.
+A drag is one move, however the block is turned on the way, and a block that's dropped where it
+doesn't fit goes back as it was. One that's turned, flipped or moved by the keys to where it doesn't
+fit is held askew above the tray. There it takes no cell and makes no field, and it goes to the rack
+if you choose another block or tap the paper.
 
 The browser remembers the fewest taps in which you've matched each card. A tap isn't counted if the
 tray is empty or unchanged. It's unchanged if it looks just as it did at the last tap, or would with

@@ -15,7 +15,8 @@ pub type Command =
   | let_go
   | twist(Twist)
   | nudge(Direction)
-  | lay_at(Cell)
+  // The end of a drag. With no corner, the block is dropped on the rack.
+  | drop(twists: List<Twist>, corner: Cell?)
   | take_out
   | reverse_every_pole
   | empty_tray
@@ -42,7 +43,7 @@ pub fn listed_shortcuts() -> List<Shortcut> {
 pub fn applies(command: Command, game: Game) -> Bool {
   match command {
     :choose(_) | :tap => true
-    :let_go | :twist(_) | :nudge(_) | :lay_at(_) | :take_out => game.selected is not none
+    :let_go | :twist(_) | :nudge(_) | :drop(_, _) | :take_out => game.selected is not none
     :reverse_every_pole | :empty_tray => not game.tray.laid().is_empty()
     :undo => game.can_undo()
   }
@@ -67,7 +68,8 @@ pub fn carry_out(command: Command, edit game: Game) -> Bool {
     :let_go => game.select(none)
     :twist(twist) => game.twist(twist)
     :nudge(direction) => game.nudge(direction.x, direction.y)
-    :lay_at(corner) => return game.lay_at(corner)
+    :drop(twists, some(corner)) => return game.lay_at(corner, twists)
+    :drop(twists, none) => game.take_out(twists)
     :take_out => game.take_out()
     :reverse_every_pole => game.reverse_every_pole()
     :empty_tray => game.empty_tray()

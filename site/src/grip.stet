@@ -2,7 +2,7 @@
 import ./commands { Command }
 import ./picture/bench { Carried, is_on_sheet, landing, piece_at, tray_station }
 import ./picture/sheet { Grid, Vector }
-import ./rules/game { Game }
+import ./rules/game { Game, Twist }
 
 // A press that wanders less than this is a click.
 const least_drag = 10.0
@@ -16,6 +16,7 @@ pub type Grip {
   // From the pointer to the block's middle.
   reach: Vector = Vector {},
   is_dragging: Bool = false,
+  twists: List<Twist> = [],
 }
 
 pub fn Grip.new(game: Game, pointer: Int, spot: Vector) -> Grip {
@@ -33,20 +34,19 @@ pub fn Grip.move_to(edit self, spot: Vector) {
   if (spot - @start).length() >= least_drag { @is_dragging = true }
 }
 
+pub fn Grip.twist(edit self, twist: Twist) { @twists.push(twist) }
+
 pub fn Grip.carried(self) -> Carried? {
   if @is_dragging {
-    Carried { index: try @piece, center: @spot + @reach, held_at: @spot }
+    Carried { index: try @piece, twists: @twists, center: @spot + @reach, held_at: @spot }
   } else {
     none
   }
 }
 
-// What letting go now would do. Until then the block keeps its place in the game.
+// What letting go now would do. Until then the block keeps its place and pose in the game.
 pub fn Grip.outcome(self, game: Game) -> Command? {
-  if @carried() is some(carried) {
-    block = landing(game.tray, carried) else return :take_out
-    return :lay_at(block.corner())
-  }
+  if @carried() is some(carried) { return :drop(@twists, landing(game.tray, carried)?.corner()) }
 
   if @is_dragging { return none }
   if @piece is none {

@@ -62,6 +62,10 @@ pub fn new_deal(size: TraySize) -> CardId { :dealt(size, u32(Random.below(deals_
 pub fn run(command: Command) {
   // A block can be twisted while it's carried, but anything else calls the drag off.
   if command is not :twist(_) { @press = none }
+  if command is :twist(twist) and edit @press is some(press) and press.carried() is not none {
+    return press.twist(twist)
+  }
+
   was_won = @game.is_won
   laid_before = @game.tray.laid()
   @was_refused = not carry_out(command, edit @game)

@@ -1,5 +1,6 @@
 // Where things are on the workbench, which is the sheet with a rack of blocks below it.
 import ../rules/block { Block, Cell }
+import ../rules/game { Twist, twisted }
 import ../rules/tray { Tray }
 import ./sheet { Grid, Vector, block_center, sheet_height, sheet_width }
 
@@ -13,7 +14,9 @@ const rack_padding = 12.0
 pub data Station { center: Vector, cell_size: F64 }
 
 // A block that's being dragged, with where its middle is and where the pointer holds it.
-pub data Carried { index: Int, center: Vector, held_at: Vector }
+pub data Carried { index: Int, twists: List<Twist> = [], center: Vector, held_at: Vector }
+
+pub fn Carried.block(self, tray: Tray) -> Block { twisted(tray.pieces[@index].block, @twists) }
 
 // The width of a block's slot, in cells. It doesn't change when the block is turned.
 fn slot_width(block: Block) -> F64 { F64(max(block.width(), block.height())) + 0.7 }
@@ -66,7 +69,7 @@ fn cell_holding(cells: Vector) -> Cell {
 // The whole cells that a dragged block would drop onto, or none if the pointer is off the sheet.
 pub fn landing(tray: Tray, carried: Carried) -> Block? {
   if not is_on_sheet(carried.held_at) { return none }
-  block = tray.pieces[carried.index].block
+  block = carried.block(tray)
   shift = cell_holding(
     Grid(tray).cells_to(carried.center) - block_center(block) + Vector { x: 0.5, y: 0.5 }
   )

@@ -17,11 +17,14 @@ pub data Sprite { block: Block, station: Station, spin: F64 = 0.0, facing: F64 =
 // How a piece looks once it has caught up.
 pub fn Sprite.new(tray: Tray, index: Int, carried: Carried?) -> Sprite {
   grid = Grid(tray)
+  if carried is some(dragged) and dragged.index == index {
+    under_pointer = Station { center: dragged.center, cell_size: grid.cell_size }
+    return Sprite { block: dragged.block(tray), station: under_pointer }
+  }
+
   piece = tray.pieces[index]
   var station = tray_station(grid, piece.block), spin = 0.0
-  if carried is some(dragged) and dragged.index == index {
-    station.center = dragged.center
-  } else if piece.place == :on_rack {
+  if piece.place == :on_rack {
     station = rack_station(tray, index)
   } else if piece.place == :in_hand {
     station.center += hand_offset

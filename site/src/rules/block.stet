@@ -149,7 +149,7 @@ pub fn Block.reversed(self) -> Block {
   claim result.north == @south and result.south == @north
   claim result.cells == @cells and is_same_magnet(result, self)
 
-  Block { ..self, north: @south, south: @north }
+  Block { ..copy self, north: @south, south: @north }
 }
 
 // The eight ways to turn and flip the block, some of which may look alike.

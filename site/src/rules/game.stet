@@ -8,6 +8,22 @@ import ./tray { Piece, Tray, is_same_answer, is_same_packing }
 
 pub type Twist = turn | flip | swap_poles
 
+fn Twist.of(self, block: Block) -> Block {
+  match self {
+    :turn => block.turned()
+    :flip => block.flipped()
+    :swap_poles => block.reversed()
+  }
+}
+
+pub fn twisted(block: Block, twists: [Twist]) -> Block {
+  claim is_same_magnet(result, block)
+
+  var pose = copy block
+  for twist in twists { pose = twist.of(pose) }
+  pose
+}
+
 // Filings stay as they fell until the next tap, even if the blocks have moved since.
 pub data Settling { tray: Tray, verdict: Verdict }
 
@@ -134,12 +150,13 @@ spec fn only_moves(chosen: Int?, was: Tray, now: Tray) -> Bool {
 }
 
 // Lays the selected block with its corner on a cell, or returns false if there's no room there.
-pub fn Game.lay_at(edit self, corner: Cell) -> Bool {
+// `twists` are those that it was given as it was carried, which are part of the same move.
+pub fn Game.lay_at(edit self, corner: Cell, twists: [Twist] = []) -> Bool {
   claim only_moves(old @selected, old @tray, @tray)
   claim result or @tray == old @tray
   claim every index, was in old @tray.pieces {
     if old @selected == index {
-      moved = was.block.moved_to(corner)
+      moved = twisted(was.block, twists).moved_to(corner)
       result == (old @tray).has_room(index, moved)
         and if result {
           @tray.pieces[index] == Piece { block: moved, place: :in_tray }
@@ -148,17 +165,17 @@ pub fn Game.lay_at(edit self, corner: Cell) -> Bool {
   }
 
   index = @selected else return false
-  block = @tray.pieces[index].block.moved_to(corner)
+  block = twisted(@tray.pieces[index].block, twists).moved_to(corner)
   if not @tray.has_room(index, block) { return false }
   @lay_or_hold(index, block)
   true
 }
 
-pub fn Game.take_out(edit self) {
+pub fn Game.take_out(edit self, twists: [Twist] = []) {
   claim only_moves(old @selected, old @tray, @tray)
 
   index = @selected else return
-  @put_on_rack(index, @tray.pieces[index].block)
+  @put_on_rack(index, twisted(@tray.pieces[index].block, twists))
 }
 
 // A block in the tray shuffles over if it has to. If it fits nowhere near, it stays in the hand, so
@@ -168,15 +185,10 @@ pub fn Game.twist(edit self, twist: Twist) {
 
   index = @selected else return
   piece = @tray.pieces[index]
-  twisted = match twist {
-    :turn => piece.block.turned()
-    :flip => piece.block.flipped()
-    :swap_poles => piece.block.reversed()
-  }
-
-  if piece.place == :on_rack { return @put_on_rack(index, twisted) }
-  nearby = openings(@tray, index, twisted).filter(opening => opening.overlaps(piece.block))
-  @lay_or_hold(index, nearby.first() else twisted)
+  block = twist.of(piece.block)
+  if piece.place == :on_rack { return @put_on_rack(index, block) }
+  nearby = openings(@tray, index, block).filter(opening => opening.overlaps(piece.block))
+  @lay_or_hold(index, nearby.first() else block)
 }
 
 // Moves the selected block by a cell. One on the rack comes into the tray instead.
