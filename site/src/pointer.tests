@@ -47,6 +47,17 @@ test "one click chooses a block, and a second turns it" {
   expect blocks(tab) == ["bar, north at B1, south at B3"]
 }
 
+test "a held block is turned by a press on it, even where it hangs over the rack" {
+  tab = open("/?card=2")
+  press(tab, "1 down 2 down down r")
+  expect blocks(tab)[1] == "bar, held above the tray"
+  wait(1s)
+  (x, y) = each((300, 495), (232, 240))
+  expect color(tab, "#hand", x, y).a == 255
+  click_at(tab, x, y)
+  expect blocks(tab)[1] == "bar, north at C3, south at A3"
+}
+
 test "a block follows the pointer, and can be turned on the way" {
   tab = open("/")
   point_at(tab, 300, 545)
