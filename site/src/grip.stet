@@ -22,7 +22,7 @@ pub type Grip {
 pub fn Grip.new(game: Game, pointer: Int, spot: Vector) -> Grip {
   piece = piece_at(game.tray, spot)
   var grip = Grip { pointer, piece, was_selected: piece == game.selected, start: spot, spot }
-  if piece is some(index) and is_on_sheet(spot) {
+  if piece is some(index) and game.tray.pieces[index].place != :on_rack {
     grip.reach = tray_station(Grid(game.tray), game.tray.pieces[index].block).center - spot
   }
 

@@ -10,6 +10,10 @@ pub const rack_top = 492.0
 const largest_rack_cell = 30.0
 const rack_padding = 12.0
 
+// A block in the hand is held askew, so that nobody takes it to be lying in the tray.
+pub const hand_tilt = -0.09
+pub const hand_offset = Vector { x: -8.0, y: -12.0 }
+
 // Where a block's middle is drawn, and how large its cells are there.
 pub data Station { center: Vector, cell_size: F64 }
 
@@ -48,10 +52,13 @@ pub fn is_on_sheet(spot: Vector) -> Bool {
 
 // The piece that a press here takes hold of. On the rack, its whole slot counts.
 pub fn piece_at(tray: Tray, spot: Vector) -> Int? {
+  grid = Grid(tray)
+  for index, piece in tray.pieces {
+    if piece.place == :in_hand and is_on_held_block(grid, piece.block, spot) { return index }
+  }
+
   if is_on_sheet(spot) {
-    cell = cell_holding(Grid(tray).cells_to(spot))
-    held = tray.pieces.find_where(piece => piece.place == :in_hand and piece.block.cells.has(cell))
-    return if held is none { tray.pieces.find_where(piece => piece.covers(cell)) } else { held }
+    return tray.pieces.find_where(piece => piece.covers(cell_holding(grid.cells_to(spot))))
   }
 
   for index, piece in tray.pieces {
@@ -60,6 +67,14 @@ pub fn piece_at(tray: Tray, spot: Vector) -> Int? {
   }
 
   none
+}
+
+// The cells of the sheet that it's held over count too, since its shadow falls there.
+fn is_on_held_block(grid: Grid, block: Block, spot: Vector) -> Bool {
+  center = tray_station(grid, block).center
+  straightened = center + (spot - center - hand_offset).rotated(-hand_tilt)
+  block.cells.has(cell_holding(grid.cells_to(straightened)))
+    or (is_on_sheet(spot) and block.cells.has(cell_holding(grid.cells_to(spot))))
 }
 
 fn cell_holding(cells: Vector) -> Cell {

@@ -16,6 +16,11 @@ pub Vector is vector
 
 pub fn Vector.length(self) -> F64 { (@x * @x + @y * @y).sqrt() }
 
+// Clockwise, as a canvas rotates.
+pub fn Vector.rotated(self, angle: F64) -> Vector {
+  Vector { x: @x * angle.cos() - @y * angle.sin(), y: @x * angle.sin() + @y * angle.cos() }
+}
+
 pub data Grid { columns: Int, rows: Int, cell_size: F64 }
 
 pub fn Grid.new(tray: Tray) -> Grid {

@@ -2,14 +2,10 @@
 import math { pi }
 import ../rules/block { Block }
 import ../rules/tray { Tray }
-import ./bench { Carried, Station, rack_station, tray_station }
+import ./bench { Carried, Station, hand_offset, hand_tilt, rack_station, tray_station }
 import ./sheet { Grid, Vector }
 
 const catching_up_rate = 18.0
-
-// A block in the hand is held askew, so that nobody takes it to be lying in the tray.
-const hand_tilt = -0.09
-const hand_offset = Vector { x: -8.0, y: -12.0 }
 
 // `spin` is the angle that's left to turn through, and `facing` goes from -1 to 1 during a flip.
 pub data Sprite { block: Block, station: Station, spin: F64 = 0.0, facing: F64 = 1.0 }
