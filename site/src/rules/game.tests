@@ -142,6 +142,17 @@ test "undo takes back one move, and a refused move isn't one" {
   expect game.tray.laid().size == 1
 }
 
+test "undo brings a block that was let go back to the hand" {
+  var game = two_bars()
+  game.take_out()
+  game.twist(:turn)
+  game.nudge(0, 1)
+  expect game.held() == 1
+  game.select(none)
+  game.undo()
+  expect game.held() == 1 and game.selected == 1
+}
+
 // Tries each way of twisting a block from the rack, until it can be laid as `goal`.
 fn copy_block(edit game: Game, goal: Block) {
   game.select(
