@@ -230,6 +230,22 @@ test "no moves can bend a block, or leave one in the hand that isn't selected" (
   }
 }
 
+test "undo goes back through every tray that there has been, one at a time" (moves: List<Move>) {
+  var game = Game(Card(:lesson(8))), earlier = List<Tray>()
+  game.select(0)
+  for move in moves + List.filled(moves.size, Move.undo) {
+    before = copy game.tray
+    make(edit game, move)
+    if move == :undo {
+      expect game.tray == (earlier.pop() else before)
+    } else if game.tray != before {
+      earlier.push(before)
+    }
+
+    expect game.can_undo() == not earlier.is_empty()
+  }
+}
+
 // The tray as a player would describe it, with no trace of the order of its blocks or their cells.
 fn description(tray: Tray, is_reversed: Bool = false) -> List<Text> {
   tray.laid()
