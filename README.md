@@ -96,7 +96,8 @@ These panic if they're false, and the tests try every shape and lesson, and many
 
 - The jobs that are named above. The figure and the ring are compared with a plain model in floating
   point, and with figures that were worked out by hand or by a separate program.
-- Undo brings back the earlier tray, and a held block goes to the rack at a tap or another choice.
+- Undo goes back through the earlier trays one at a time, up to a thousand of them.
+- A held block goes to the rack at a tap or another choice, and undo brings it back to the hand.
 - Lessons and dealt cards can be won by a player's moves, and not with an empty tray, with a block
   left out or with just one of several reversed. Dealt cards fill their trays, and a link keeps
   dealing the same card. Only a sample of the deals is tried.

@@ -99,7 +99,7 @@ pub fn Game.select(edit self, index: Int?) {
   claim @selected == index and is_same_packing(@tray, old @tray)
   claim stay_put(old @tray, @tray)
 
-  if @held() is some(held) and index != held { @tray.put_on_rack(held, @tray.pieces[held].block) }
+  if @held() is some(held) and index != held { @put_on_rack(held, @tray.pieces[held].block) }
   @selected = index
 }
 

@@ -100,9 +100,12 @@ test "a tap is counted after any change since the last, even back to an earlier 
   }
 
   expect game.verdict() is none
+
+  // The tap sends a held block to the rack, which is another move to undo.
+  moves = if game.held() is none { 1 } else { 2 }
   game.tap()
   expect game.taps == 2
-  game.undo()
+  for _ in 0..moves { game.undo() }
   game.tap()
   expect game.taps == 3
 }
