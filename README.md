@@ -57,16 +57,19 @@ These hold for every call that returns. It isn't proved that the code never pani
 - Laying a block succeeds exactly when its cells are inside and free.
 - Moving, turning or flipping a block, or swapping its poles, never bends it and moves no other
   block. Which way it turns and where it ends up are only tested.
-- A card starts with an empty tray of its own size, and its own shapes on the rack.
+- A turn or an arrow leaves a block held only where there's no room to lay it. Taking one out puts
+  it on the rack.
+- A card starts with an empty tray of its own size, and its own shapes on the rack. Emptying the
+  tray goes back to that.
 
 **Judging**
 - The field is the sum of the pushes and pulls of the poles in the tray, each rounded to a whole
   number. Turning that into a slant in degrees is only tested.
 - Reversing every pole changes the slant of the field at no point, and changes neither the verdict,
   the average gap nor the ring.
-- The gaps are the angles between the two slants, at just the points that rule 3 names. A tap wins
-  exactly when they average no more than the margin, and the figure is that average, rounded up to
-  a tenth of a degree. A test holds the margin at 3°.
+- The gaps are the angles between the two slants, at just the points that rule 3 names, or 45° where
+  just one field cancels out. A tap wins exactly when they average no more than the margin, and the
+  figure is that average, rounded up to a tenth of a degree. A test holds the margin at 3°.
 - A tray with the card's poles and no others always wins, whichever blocks carry them, and so does
   one with all of them reversed.
 - The ring is centered inside the tray, on a cell, between two or where four meet. No other such

@@ -49,7 +49,7 @@ pub type Game {
   claim every method { @card == old @card }
 
 pub fn Game.new(take card: Card) -> Game {
-  claim result.card == card
+  claim result.card == card and result.tray == card.starting_tray()
   claim result.settled is none and result.taps == 0 and not result.is_won
 
   Game { tray: card.starting_tray(), card, history: History<Tray>.new() }
@@ -173,6 +173,7 @@ pub fn Game.lay_at(edit self, corner: Cell, twists: [Twist] = []) -> Bool {
 
 pub fn Game.take_out(edit self, twists: [Twist] = []) {
   claim only_moves(old @selected, old @tray, @tray)
+  claim if old @selected is some(index) { @tray.pieces[index].place == :on_rack }
 
   index = @selected else return
   @put_on_rack(index, twisted(@tray.pieces[index].block, twists))
@@ -182,6 +183,14 @@ pub fn Game.take_out(edit self, twists: [Twist] = []) {
 // that it can be twisted again.
 pub fn Game.twist(edit self, twist: Twist) {
   claim only_moves(old @selected, old @tray, @tray)
+
+  // It never goes on or off the rack, and is only held where there's no room to lay it.
+  claim every index, now in @tray.pieces {
+    if old @selected == index {
+      (now.place == :on_rack) == ((old @tray).pieces[index].place == :on_rack)
+        and not (now.place == :in_hand and (old @tray).has_room(index, now.block))
+    }
+  }
 
   index = @selected else return
   piece = @tray.pieces[index]
@@ -194,6 +203,13 @@ pub fn Game.twist(edit self, twist: Twist) {
 // Moves the selected block by a cell. One on the rack comes into the tray instead.
 pub fn Game.nudge(edit self, right: Int, down: Int) {
   claim only_moves(old @selected, old @tray, @tray)
+
+  // It's laid if there's room where it ends up, and otherwise it's held there.
+  claim every index, now in @tray.pieces {
+    if old @selected == index {
+      now.place == if (old @tray).has_room(index, now.block) { :in_tray } else { :in_hand }
+    }
+  }
 
   index = @selected else return
   piece = @tray.pieces[index]
@@ -212,6 +228,8 @@ pub fn Game.reverse_every_pole(edit self) {
 }
 
 pub fn Game.empty_tray(edit self) {
+  claim @tray == @card.starting_tray()
+
   start = @card.starting_tray()
   @history.change(edit @tray, tray => tray = start)
   @selected = none

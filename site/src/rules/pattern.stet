@@ -33,6 +33,8 @@ pub fn angle_between(first: Slant?, second: Slant?) -> Int {
     (a + result) % 180 == b or (b + result) % 180 == a
   }
 
+  claim if (first is none) != (second is none) { result == 45 }
+
   if first == second { return 0 }
   (some(a), some(b)) = (first, second) else return 45
   min((a - b).abs(), 180 - (a - b).abs())
