@@ -99,6 +99,7 @@ These panic if they're false, and the tests try every shape and lesson, and many
 
 - The jobs that are named above. The figure and the ring are compared with a plain model in floating
   point, and with figures that were worked out by hand or by a separate program.
+- Swapping the poles of a block in the tray leaves it where it lies.
 - Undo goes back through the earlier trays one at a time, up to a thousand of them.
 - A held block goes to the rack at a tap or another choice, and undo brings it back to the hand.
 - Lessons and dealt cards can be won by a player's moves, and not with an empty tray, with a block

@@ -192,6 +192,13 @@ pub fn Game.twist(edit self, twist: Twist) {
     }
   }
 
+  // Swapping the poles of a block in the tray leaves it lying there, with just those exchanged.
+  tested claim every index, was in old @tray.pieces {
+    if old @selected == index and twist == :swap_poles and was.place == :in_tray {
+      @tray.pieces[index] == Piece { block: was.block.reversed(), place: :in_tray }
+    }
+  }
+
   index = @selected else return
   piece = @tray.pieces[index]
   block = twist.of(piece.block)
