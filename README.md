@@ -14,6 +14,22 @@ It's written in Stet, whose pages are experimental. It has only been tried in Ch
     stet test           # runs the tests, which need Chromium
     stet release        # writes the site to site/dist
 
+## Open questions
+
+The spec doesn't settle these.
+
+- **Should a card in progress be saved?** A reload, Back or a change of card empties the tray and
+  starts the count again, so a player can lose work, or reload and win in one tap. The page could
+  save each card's tray and count instead.
+- **Should the ring point at the mistake?** It circles where the filings differ most, which now and
+  then doesn't touch the block that's wrong, as on card 4 with either block reversed. It could
+  circle the clue's poles instead. Card 11's tip says to mend only what's inside it.
+- **Should a near miss win?** No tray has been found that's within 3° without having just the card's
+  poles, and the closest was 5.6° off. A margin of 6° or more would let some wrong poles pass.
+- **Should a press on an empty cell tap the paper?** It does, so pressing a bar's end twice to turn
+  it twice costs a tap, as the end has moved away. Tapping could be left to the border and button.
+- **Should a dealt card show its best score?** It's saved, but only the course's scores are shown.
+
 ## How to play
 
 | To | Pointer | Keys |
@@ -27,9 +43,10 @@ It's written in Stet, whose pages are experimental. It has only been tried in Ch
 | Settle the filings | Press the paper where there's no block, or **Tap the paper** | T |
 
 A drag is one move, however the block is turned on the way, and a block that's dropped where it
-doesn't fit goes back as it was. One that's turned, flipped or moved by the keys to where it doesn't
-fit is held askew above the tray. There it takes no cell and makes no field, and it goes to the rack
-if you choose another block or tap the paper.
+doesn't fit goes back as it was. One that doesn't fit after a turn, a flip or a swap shuffles to the
+nearest opening that overlaps where it was. If there's none, or the arrows move it to where it
+doesn't fit, it's held askew above the tray. There it takes no cell and makes no field, and it goes
+to the rack if you choose another block or tap the paper.
 
 The browser remembers the fewest taps in which you've matched each card. A tap isn't counted if the
 tray is empty or unchanged. It's unchanged if it looks just as it did at the last tap, or would with
@@ -57,8 +74,8 @@ These hold for every call that returns. It isn't proved that the code never pani
 - Laying a block succeeds exactly when its cells are inside and free.
 - Moving, turning or flipping a block, or swapping its poles, never bends it and moves no other
   block. Which way it turns and where it ends up are only tested.
-- A turn or an arrow leaves a block held only where there's no room to lay it. Taking one out puts
-  it on the rack.
+- A turn or an arrow never sends a block to the rack, or leaves it held over cells where it would
+  fit. Taking one out puts it on the rack.
 - A card starts with an empty tray of its own size, and its own shapes on the rack. Emptying the
   tray goes back to that.
 
