@@ -14,22 +14,6 @@ It's written in Stet, whose pages are experimental. It has only been tried in Ch
     stet test           # runs the tests, which need Chromium
     stet release        # writes the site to site/dist
 
-## Open questions
-
-The spec doesn't settle these.
-
-- **Should a card in progress be saved?** A reload, Back or a change of card empties the tray and
-  starts the count again, so a player can lose work, or reload and win in one tap. The page could
-  save each card's tray and count instead.
-- **Should the ring point at the mistake?** It circles where the filings differ most, which now and
-  then doesn't touch the block that's wrong, as on card 4 with either block reversed. It could
-  circle the clue's poles instead. Card 11's tip says to mend only what's inside it.
-- **Should a near miss win?** No tray has been found that's within 3° without having just the card's
-  poles, and the closest was 5.6° off. A margin of 6° or more would let some wrong poles pass.
-- **Should a press on an empty cell tap the paper?** It does, so pressing a bar's end twice to turn
-  it twice costs a tap, as the end has moved away. Tapping could be left to the border and button.
-- **Should a dealt card show its best score?** It's saved, but only the course's scores are shown.
-
 ## How to play
 
 | To | Pointer | Keys |
@@ -48,10 +32,28 @@ nearest opening that overlaps where it was. If there's none, or the arrows move 
 doesn't fit, it's held askew above the tray. There it takes no cell and makes no field, and it goes
 to the rack if you choose another block or tap the paper.
 
-The browser remembers the fewest taps in which you've matched each card. A tap isn't counted if the
-tray is empty or unchanged. It's unchanged if it looks just as it did at the last tap, or would with
-every pole reversed, whatever moves came between. The count stops when the card is won. A
-half-filled tray isn't kept when you reload or change cards.
+The browser remembers the fewest taps in which you've matched each card, dealt or not, and the page
+shows that beside the card's title. A tap isn't counted if the tray is empty or unchanged. It's
+unchanged if it looks just as it did at the last tap, or would with every pole reversed, whatever
+moves came between. The count stops when the card is won.
+
+The ring is where the filings differ most. The mistake may lie outside it.
+
+## Saved games
+
+Each card, in the course or dealt, keeps its own game in the browser after every move or tap. When
+you come back, the blocks and the count are as you left them, and so are the last tap's filings,
+figure, ring and clue. A block that was held is on the rack, nothing is chosen, and there's nothing
+to undo. Emptying the tray keeps the count.
+
+- A card is in progress if it has a block in the tray or a counted tap, and the list of the course's
+  cards says so.
+- A win ends the saved game, and the moves that follow it aren't saved. The card next opens afresh.
+- A saved game that's damaged, or isn't a legal tray of that card's blocks, opens afresh. Best scores
+  are kept apart from the games.
+- If the browser can't save, play goes on, and a card that you leave comes back as it was last saved.
+- Tabs on different cards never disturb each other. **With two tabs on one card, only the later
+  move's game is kept.** Just opening a card or choosing a block isn't a move.
 
 ## The rules that it keeps
 
@@ -60,6 +62,9 @@ half-filled tray isn't kept when you reload or change cards.
 3. Any packing wins if its filings lie within 3° of the card's on average. That's measured at 16
    points in each cell, and along a border just outside the tray. Only the pattern counts, and not
    which blocks made it.
+4. Leaving an unwon card and coming back changes neither where its laid blocks lie, nor its count,
+   nor whether the next tap is counted.
+5. Whatever the browser has stored, a card has just its own blocks, and they keep rule 1.
 
 The field is a simple, flat one. Each block has two poles, whose pull falls off as one over the
 distance, and the rest of its metal has no effect.
