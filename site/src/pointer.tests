@@ -47,6 +47,18 @@ test "one click chooses a block, and a second turns it" {
   expect blocks(tab) == ["bar, north at B1, south at B3"]
 }
 
+test "a second click on the cell that a bar has turned away from does nothing" {
+  tab = open("/?card=2")
+  press(tab, "1 down down")
+  for _ in 0..2 { click_at(tab, 180, 240) }
+  expect blocks(tab)[0] == "bar, north at B1, south at B3"
+  expect tab.texts(css("#taps, #gap")) == ["0 taps", "No tap yet"]
+  expect tab.texts(css("#blocks [aria-pressed=true]")) == [blocks(tab)[0]]
+
+  click_at(tab, 60, 240)
+  expect tab.texts(css("#taps, #gap")) == ["1 tap", "43.9° off"]
+}
+
 test "a held block is turned by a press on it, even where it hangs over the rack" {
   tab = open("/?card=2")
   press(tab, "1 down 2 down down r")
