@@ -1,0 +1,55 @@
+import ./commands { Direction }
+import ./rules/card { Card, LessonNumber }
+
+type Move = choose(u8) | nudge(Direction) | twist(Twist)
+
+fn game_after(lesson: LessonNumber, moves: [Move]) -> Game {
+  var game = Game(Card(:lesson(lesson)))
+  game.select(0)
+  for move in moves {
+    match move {
+      :choose(choice) => game.select(Int(choice) % game.tray.pieces.size)
+      :nudge(direction) => game.nudge(direction.x, direction.y)
+      :twist(twist) => game.twist(twist)
+    }
+  }
+
+  game
+}
+
+// Hundredths of a cell from its top or left edge.
+type Across = Int where 1 <= it <= 99
+
+// How far the pointer slips while it's down. Most of these are clicks, and the longest are drags.
+type Slip = Int where -10 <= it <= 10
+
+test "no press on a cell taps the paper, and one that takes no block does nothing" (
+  lesson: LessonNumber,
+  moves: List<Move>,
+  across: (Across, Across),
+  slip: (Slip, Slip),
+) {
+  game = game_after(lesson, moves)
+  for cell in game.tray.cells() {
+    spot = Grid(game.tray)
+      .spot(Vector { x: F64(100 * cell.x + across.0), y: F64(100 * cell.y + across.1) } * 0.01)
+    var grip = Grip(game, 1, spot)
+    grip.move_to(spot + Vector { x: F64(slip.0), y: F64(slip.1) })
+    expect grip.outcome(game) != :tap
+    expect grip.piece is not none or grip.outcome(game) is none
+  }
+}
+
+test "the paper taps on every side of the cells, right up to their edge" {
+  game = game_after(each(1, 3, 12), [])
+  grid = Grid(game.tray)
+  (near, far) = (grid.origin(), grid.origin() + grid.extent())
+  for (x, y) in [
+    (near.x - 1.0, 240.0),
+    (far.x + 1.0, 240.0),
+    (300.0, near.y - 1.0),
+    (300.0, far.y + 1.0),
+  ] {
+    expect Grip(game, 1, Vector { x, y }).outcome(game) == :tap
+  }
+}
