@@ -24,7 +24,10 @@ It's written in Stet, whose pages are experimental. It has only been tried in Ch
 | Flip it over | **Flip** | F |
 | Swap its poles | **Swap poles** | S |
 | Take it out | Drag it off the paper | Backspace |
-| Settle the filings | Press the paper where there's no block, or **Tap the paper** | T |
+| Settle the filings | Press the paper outside the tray's cells, or **Tap the paper** | T |
+
+A press on an empty cell does nothing, and leaves the chosen block chosen. A press counts where it
+goes down, even if it slips a little before it lifts.
 
 A drag is one move, however the block is turned on the way, and a block that's dropped where it
 doesn't fit goes back as it was. One that doesn't fit after a turn, a flip or a swap shuffles to the
@@ -65,6 +68,7 @@ to undo. Emptying the tray keeps the count.
 4. Leaving an unwon card and coming back changes neither where its laid blocks lie, nor its count,
    nor whether the next tap is counted.
 5. Whatever the browser has stored, a card has just its own blocks, and they keep rule 1.
+6. No press on a cell of the tray costs a tap.
 
 The field is a simple, flat one. Each block has two poles, whose pull falls off as one over the
 distance, and the rest of its metal has no effect.

@@ -9,10 +9,15 @@ test "the first card shows an upright bar's poles, and the bar waits on the rack
   expect is_red(color(tab, "#tray", 261, 555)) and is_blue(color(tab, "#tray", 339, 555))
 }
 
-test "the help states the margin, and lists the keys" {
+test "the help states the margin and where to tap, and lists the keys" {
   tab = open("/")
   tab.click("Help")
   expect tab.has_text(role(:dialog), "within 3° of the card's")
+  expect tab.has_text(
+    role(:dialog),
+    "tap the paper outside the tray's cells, or use the button or T",
+  )
+  expect tab.has_text(role(:dialog), "A press on an empty cell does nothing.")
   tab.click("Keys")
   expect tab.has_text(css("dl.shortcuts"), "Swap poles")
   tab.click("Close")

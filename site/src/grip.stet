@@ -1,6 +1,6 @@
 // A press on the workbench, from when the pointer goes down until it lifts.
 import ./commands { Command }
-import ./picture/bench { Carried, is_on_sheet, landing, piece_at, tray_station }
+import ./picture/bench { Carried, is_on_cell, is_on_sheet, landing, piece_at, tray_station }
 import ./picture/sheet { Grid, Vector }
 import ./rules/game { Game, Twist }
 
@@ -46,10 +46,13 @@ pub fn Grip.carried(self) -> Carried? {
 
 // What letting go now would do. Until then the block keeps its place and pose in the game.
 pub fn Grip.outcome(self, game: Game) -> Command? {
+  claim if result == :tap { not is_on_cell(game.tray, @start) }
+
   if @carried() is some(carried) { return :drop(@twists, landing(game.tray, carried)?.corner()) }
 
   if @is_dragging { return none }
   if @piece is none {
+    if is_on_cell(game.tray, @start) { return none }
     return if is_on_sheet(@spot) { :tap } else { :let_go }
   }
 

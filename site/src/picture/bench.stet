@@ -50,6 +50,10 @@ pub fn is_on_sheet(spot: Vector) -> Bool {
   0.0 <= spot.x < sheet_width and 0.0 <= spot.y < sheet_height
 }
 
+pub fn is_on_cell(tray: Tray, spot: Vector) -> Bool {
+  tray.has_cell(cell_holding(Grid(tray).cells_to(spot)))
+}
+
 // The piece that a press here takes hold of. On the rack, its whole slot counts.
 pub fn piece_at(tray: Tray, spot: Vector) -> Int? {
   grid = Grid(tray)

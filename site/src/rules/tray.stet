@@ -69,7 +69,7 @@ pub fn Tray.cells(self) -> List<Cell> {
   cells
 }
 
-fn Tray.has_cell(self, cell: Cell) -> Bool { 0 <= cell.x < @columns and 0 <= cell.y < @rows }
+pub fn Tray.has_cell(self, cell: Cell) -> Bool { 0 <= cell.x < @columns and 0 <= cell.y < @rows }
 
 pub fn Piece.covers(self, cell: Cell) -> Bool { @place == :in_tray and @block.cells.has(cell) }
 

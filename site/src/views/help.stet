@@ -17,7 +17,8 @@ pub view Help(on.close) {
     <p>
       "Fit the magnets into the tray so that the filings above them fall as they do on the card. "
       "Drag a block to move it. Press it to choose it, and again to turn it. "
-      "Then tap any bare part of the paper, or the button."
+      "Then tap the paper outside the tray's cells, or use the button or T. "
+      "A press on an empty cell does nothing."
     </p>
     <div class="examples">
       <figure>
