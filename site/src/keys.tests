@@ -43,6 +43,14 @@ test "a block passes over another, and can't be let go there" {
   expect blocks(tab)[1] == "bar, on the rack"
 }
 
+test "swapping a held block's poles leaves it held where it was" {
+  tab = open("/?card=3")
+  press(tab, "1 down 2 down up right s")
+  expect blocks(tab)[1] == "domino, held above the tray"
+  press(tab, "right")
+  expect blocks(tab)[1] == "domino, north at D1, south at C1"
+}
+
 test "keys do nothing without a block to act on" {
   tab = open("/")
   press(tab, "2 r down backspace ctrl+z")
