@@ -192,10 +192,12 @@ pub fn Game.twist(edit self, twist: Twist) {
     }
   }
 
-  // Swapping the poles of a block in the tray leaves it lying there, with just those exchanged.
-  tested claim every index, was in old @tray.pieces {
-    if old @selected == index and twist == :swap_poles and was.place == :in_tray {
-      @tray.pieces[index] == Piece { block: was.block.reversed(), place: :in_tray }
+  // Swapping a block's poles leaves it on or over the same cells, with just those exchanged. One
+  // that was laid stays laid.
+  claim every index, was in old @tray.pieces {
+    if old @selected == index and twist == :swap_poles {
+      @tray.pieces[index].block == was.block.reversed()
+        and if was.place == :in_tray { @tray.pieces[index].place == :in_tray }
     }
   }
 

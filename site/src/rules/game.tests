@@ -233,6 +233,18 @@ test "no moves can bend a block, or leave one in the hand that isn't selected" (
   }
 }
 
+test "wherever moves leave a block, swapping its poles changes nothing else" (moves: List<Move>) {
+  var game = Game(Card(:lesson(8)))
+  lay(edit game, 1, 0, 0)
+  lay(edit game, 0, 2, 2)
+  for move in moves {
+    make(edit game, move)
+    was = copy game.selected_piece() else continue
+    game.twist(:swap_poles)
+    expect game.selected_piece() == Piece { ..was, block: was.block.reversed() }
+  }
+}
+
 test "undo goes back through every tray that there has been, one at a time" (moves: List<Move>) {
   var game = Game(Card(:lesson(8))), earlier = List<Tray>()
   game.select(0)
