@@ -30,10 +30,10 @@ A press on an empty cell does nothing, and leaves the chosen block chosen. A pre
 goes down, even if it slips a little before it lifts.
 
 A drag is one move, however the block is turned on the way, and a block that's dropped where it
-doesn't fit goes back as it was. One that doesn't fit after a turn, a flip or a swap shuffles to the
+doesn't fit goes back as it was. One that doesn't fit after a turn or a flip shuffles to the
 nearest opening that overlaps where it was. If there's none, or the arrows move it to where it
 doesn't fit, it's held askew above the tray. There it takes no cell and makes no field, and it goes
-to the rack if you choose another block or tap the paper.
+to the rack if you choose another block or tap the paper. Swapping poles never moves a block.
 
 The browser remembers the fewest taps in which you've matched each card, dealt or not, and the page
 shows that beside the card's title. A tap isn't counted if the tray is empty or unchanged. It's
@@ -83,6 +83,8 @@ These hold for every call that returns. It isn't proved that the code never pani
 - Laying a block succeeds exactly when its cells are inside and free.
 - Moving, turning or flipping a block, or swapping its poles, never bends it and moves no other
   block. Which way it turns and where it ends up are only tested.
+- Swapping a block's poles exchanges them, and leaves it on or over the same cells. A laid block
+  stays laid. That a held one stays held is only tested.
 - A turn or an arrow never sends a block to the rack, or leaves it held over cells where it would
   fit. Taking one out puts it on the rack.
 - A card starts with an empty tray of its own size, and its own shapes on the rack. Emptying the
@@ -125,7 +127,6 @@ These panic if they're false, and the tests try every shape and lesson, and many
 
 - The jobs that are named above. The figure and the ring are compared with a plain model in floating
   point, and with figures that were worked out by hand or by a separate program.
-- Swapping the poles of a block in the tray leaves it where it lies.
 - Undo goes back through the earlier trays one at a time, up to a thousand of them.
 - A held block goes to the rack at a tap or another choice, and undo brings it back to the hand.
 - Lessons and dealt cards can be won by a player's moves, and not with an empty tray, with a block

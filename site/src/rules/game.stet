@@ -179,8 +179,8 @@ pub fn Game.take_out(edit self, twists: [Twist] = []) {
   @put_on_rack(index, twisted(@tray.pieces[index].block, twists))
 }
 
-// A block in the tray shuffles over if it has to. If it fits nowhere near, it stays in the hand, so
-// that it can be twisted again.
+// A block that's turned or flipped shuffles over if it has to. If it fits nowhere near, it stays in
+// the hand, so that it can be twisted again.
 pub fn Game.twist(edit self, twist: Twist) {
   claim only_moves(old @selected, old @tray, @tray)
 
@@ -205,6 +205,7 @@ pub fn Game.twist(edit self, twist: Twist) {
   piece = @tray.pieces[index]
   block = twist.of(piece.block)
   if piece.place == :on_rack { return @put_on_rack(index, block) }
+  if twist == :swap_poles { return @lay_or_hold(index, block) }
   nearby = openings(@tray, index, block).filter(opening => opening.overlaps(piece.block))
   @lay_or_hold(index, nearby.first() else block)
 }
