@@ -70,6 +70,26 @@ test "a held block is turned by a press on it, even where it hangs over the rack
   expect blocks(tab)[1] == "bar, north at C3, south at A3"
 }
 
+// A pole's mark is a disc of one color, 65 across. These lines go down through the two marks.
+test "a bar that's held over the top wall shows all of both marks, and a press takes it there" {
+  set_time_limit(120s)
+  tab = open("/?card=2")
+  press(tab, "1 down 2 down down 1 r")
+  expect blocks(tab)[0] == "bar, held above the tray"
+  wait(1s)
+  for (x, top, rgb) in [(281, 0, (168, 38, 24)), (303, 180, (24, 74, 144))] {
+    on_mark = List.filled_by(36, step => top + 4 * step).filter(y => {
+      seen = color(tab, "#hand", x, y)
+      (Int(seen.r), Int(seen.g), Int(seen.b)) == rgb
+    })
+
+    expect on_mark[0] > top and on_mark[on_mark.size - 1] - on_mark[0] >= 56
+  }
+
+  click_at(tab, 305, 320)
+  expect blocks(tab)[0] == "bar, north at C1, south at A1"
+}
+
 test "a block follows the pointer, and can be turned on the way" {
   tab = open("/")
   point_at(tab, 300, 545)
