@@ -33,7 +33,8 @@ A drag is one move, however the block is turned on the way, and a block that's d
 doesn't fit goes back as it was. One that doesn't fit after a turn or a flip shuffles to the
 nearest opening that overlaps where it was. If there's none, or the arrows move it to where it
 doesn't fit, it's held askew above the tray. There it takes no cell and makes no field, and it goes
-to the rack if you choose another block or tap the paper. Swapping poles never moves a block.
+to the rack if you choose another block or tap the paper. One that hangs over a wall is drawn far
+enough in to show both its pole marks. Swapping poles never moves a block.
 
 The browser remembers the fewest taps in which you've matched each card, dealt or not, and the page
 shows that beside the card's title. A tap isn't counted if the tray is empty or unchanged. It's
@@ -129,6 +130,8 @@ These panic if they're false, and the tests try every shape and lesson, and many
   point, and with figures that were worked out by hand or by a separate program.
 - Undo goes back through the earlier trays one at a time, up to a thousand of them.
 - A held block goes to the rack at a tap or another choice, and undo brings it back to the hand.
+- Once it has glided into place, a held block shows all of both its pole marks, and a press takes it
+  wherever it's drawn.
 - Lessons and dealt cards can be won by a player's moves, and not with an empty tray, with a block
   left out or with just one of several reversed. Dealt cards fill their trays, and a link keeps
   dealing the same card. Only a sample of the deals is tried.

@@ -1,6 +1,8 @@
 // A press on the workbench, from when the pointer goes down until it lifts.
 import ./commands { Command }
-import ./picture/bench { Carried, is_on_cell, is_on_sheet, landing, piece_at, tray_station }
+import ./picture/bench {
+  Carried, hand_station, is_on_cell, is_on_sheet, landing, piece_at, tray_station,
+}
 import ./picture/sheet { Grid, Vector }
 import ./rules/game { Game, Twist }
 
@@ -22,8 +24,13 @@ pub type Grip {
 pub fn Grip.new(game: Game, pointer: Int, spot: Vector) -> Grip {
   piece = piece_at(game.tray, spot)
   var grip = Grip { pointer, piece, was_selected: piece == game.selected, start: spot, spot }
-  if piece is some(index) and game.tray.pieces[index].place != :on_rack {
-    grip.reach = tray_station(Grid(game.tray), game.tray.pieces[index].block).center - spot
+  if piece is some(index) {
+    (grid, taken) = (Grid(game.tray), game.tray.pieces[index])
+    match taken.place {
+      :in_tray => grip.reach = tray_station(grid, taken.block).center - spot
+      :in_hand => grip.reach = hand_station(grid, taken.block).center - spot
+      :on_rack => {}
+    }
   }
 
   grip

@@ -1,4 +1,6 @@
 import ./commands { Direction }
+import ./picture/bench { hand_offset }
+import ./picture/sprite { Sprite }
 import ./rules/card { Card, LessonNumber }
 
 type Move = choose(u8) | nudge(Direction) | twist(Twist)
@@ -52,4 +54,16 @@ test "the paper taps on every side of the cells, right up to their edge" {
   ] {
     expect Grip(game, 1, Vector { x, y }).outcome(game) == :tap
   }
+}
+
+test "a held block that was brought into view is dragged from where it's drawn" {
+  game = game_after(2, [
+    :nudge(:down), :choose(1), :nudge(:down), :nudge(:down), :choose(0), :twist(:turn),
+  ])
+  expect game.held() == 0
+  drawn = Sprite(game.tray, 0, none).station.center
+  var grip = Grip(game, 1, drawn)
+  grip.move_to(drawn + Vector { x: 50.0 })
+  carried = grip.carried() else panic("it's being dragged")
+  expect (carried.center + hand_offset - carried.held_at).length() < 0.001
 }

@@ -2,7 +2,7 @@
 import ../rules/block { Block, Cell }
 import ../rules/game { Twist, twisted }
 import ../rules/tray { Tray }
-import ./sheet { Grid, Vector, block_center, sheet_height, sheet_width }
+import ./sheet { Grid, Vector, block_center, cell_center, sheet_height, sheet_width }
 
 pub const bench_height = 600.0
 pub const rack_top = 492.0
@@ -13,6 +13,10 @@ const rack_padding = 12.0
 // A block in the hand is held askew, so that nobody takes it to be lying in the tray.
 pub const hand_tilt = -0.09
 pub const hand_offset = Vector { x: -8.0, y: -12.0 }
+
+// The disc that marks a pole, in cells.
+pub const mark_radius = 0.27
+const least_gap_beside_mark = 8.0
 
 // Where a block's middle is drawn, and how large its cells are there.
 pub data Station { center: Vector, cell_size: F64 }
@@ -37,6 +41,21 @@ pub fn rack_station(tray: Tray, index: Int) -> Station {
 
 pub fn tray_station(grid: Grid, block: Block) -> Station {
   Station { center: grid.spot(block_center(block)), cell_size: grid.cell_size }
+}
+
+// Where a held block is before it's set askew. That's over its cells, or as near to them as keeps
+// both its marks on the bench.
+pub fn hand_station(grid: Grid, block: Block) -> Station {
+  var station = tray_station(grid, block)
+  inset = mark_radius * grid.cell_size + least_gap_beside_mark
+  for pole in [block.north, block.south] {
+    arm = (cell_center(pole) - block_center(block)) * grid.cell_size
+    mark = station.center + hand_offset + arm.rotated(hand_tilt)
+    station.center.x += mark.x.clamp(inset, sheet_width - inset) - mark.x
+    station.center.y += mark.y.clamp(inset, bench_height - inset) - mark.y
+  }
+
+  station
 }
 
 // The left and right edges of a block's slot on the rack.
@@ -73,12 +92,15 @@ pub fn piece_at(tray: Tray, spot: Vector) -> Int? {
   none
 }
 
-// The cells of the sheet that it's held over count too, since its shadow falls there.
+// The part of the sheet that it's held over counts too, since its shadow falls there.
 fn is_on_held_block(grid: Grid, block: Block, spot: Vector) -> Bool {
-  center = tray_station(grid, block).center
-  straightened = center + (spot - center - hand_offset).rotated(-hand_tilt)
-  block.cells.has(cell_holding(grid.cells_to(straightened)))
-    or (is_on_sheet(spot) and block.cells.has(cell_holding(grid.cells_to(spot))))
+  from_middle = spot - hand_station(grid, block).center
+  reaches(grid, block, (from_middle - hand_offset).rotated(-hand_tilt))
+    or (is_on_sheet(spot) and reaches(grid, block, from_middle))
+}
+
+fn reaches(grid: Grid, block: Block, from_middle: Vector) -> Bool {
+  block.cells.has(cell_holding(block_center(block) + from_middle * (1.0 / grid.cell_size)))
 }
 
 fn cell_holding(cells: Vector) -> Cell {

@@ -3,7 +3,7 @@ import browser
 import math { tau }
 import ../rules/block { Block, Cell }
 import ../rules/tray { Tray }
-import ./bench { Station, bench_height, rack_station, rack_top, slot_edges }
+import ./bench { Station, bench_height, mark_radius, rack_station, rack_top, slot_edges }
 import ./pen { Pen, write }
 import ./sheet { Grid, Vector, block_center, cell_center, sheet_width }
 
@@ -106,7 +106,7 @@ fn tint_round_pole(pen: Pen, pole: Vector, rgb: Str) {
 
 fn draw_pole(pen: Pen, spot: Vector, letter: Str, color: Str) {
   pen.begin_path()
-  pen.arc(spot.x, spot.y, 27, 0, tau)
+  pen.arc(spot.x, spot.y, mark_radius * side, 0, tau)
   pen.fill_style = color
   pen.fill()
   write(pen, letter, spot + Vector { y: 2.0 }, "bold 36px", "#fff7ea")

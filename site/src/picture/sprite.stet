@@ -2,7 +2,9 @@
 import math { pi }
 import ../rules/block { Block }
 import ../rules/tray { Tray }
-import ./bench { Carried, Station, hand_offset, hand_tilt, rack_station, tray_station }
+import ./bench {
+  Carried, Station, hand_offset, hand_station, hand_tilt, rack_station, tray_station,
+}
 import ./sheet { Grid, Vector }
 
 const catching_up_rate = 18.0
@@ -23,6 +25,7 @@ pub fn Sprite.new(tray: Tray, index: Int, carried: Carried?) -> Sprite {
   if piece.place == :on_rack {
     station = rack_station(tray, index)
   } else if piece.place == :in_hand {
+    station = hand_station(grid, piece.block)
     station.center += hand_offset
     spin = hand_tilt
   }
