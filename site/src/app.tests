@@ -24,6 +24,12 @@ test "the help states the margin and where to tap, and lists the keys" {
   expect not tab.is_visible(role(:dialog))
 }
 
+test "the eleventh card's tip sends the player to the clue's poles" {
+  expect open("/?card=11").texts(css(".tip")) == [
+    "The ring shows where the filings differ most. The mistake may lie outside it, so check the poles that the clue names.",
+  ]
+}
+
 test "sound stays off after a reload" {
   tab = open("/")
   tab.click("Turn sound off")

@@ -108,7 +108,8 @@ pub const lessons: List<Lesson> = [
   },
   Lesson {
     title: "Undertow",
-    tip: "When you're close, trust the ring. Mend only what's inside it, and tap again.",
+    tip: "The ring shows where the filings differ most. The mistake may lie outside it, so check "
+      + "the poles that the clue names.",
     diagram: """
       aS a# a# b# b# bN
       cS aN dN b# eS e#
