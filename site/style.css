@@ -53,6 +53,7 @@ main {
 
 main h2 {
   display: flex;
+  flex-wrap: wrap;
   align-items: baseline;
   justify-content: space-between;
   margin: 0 0 0.4rem;
@@ -65,6 +66,8 @@ main h2 small {
   color: var(--faint);
   font: 0.85rem var(--font-sans);
 }
+
+#best { margin-inline: 0.75rem auto; color: var(--good) }
 
 .card-side { grid-area: card }
 .bench-side { grid-area: bench; container-type: inline-size }
@@ -268,6 +271,7 @@ dialog h2 { font: bold 1.35rem var(--font-heading) }
 
   .card-side { display: grid; grid-template-columns: 1fr 70%; gap: 0.5rem }
   .card-side h2 { flex-direction: column; justify-content: start }
+  #best { margin-inline: 0 }
   .stamp { font-size: 1rem }
 
   .notes { padding: 0.6rem 0.8rem; gap: 0.4rem }

@@ -57,7 +57,14 @@ view SoundButton() {
 view Table() {
   <main>
     <section class="card-side">
-      <h2>"{play.game.card.title} " <small>{describe_card(play.game.card.id)}</small></h2>
+      <h2>
+        "{play.game.card.title} "
+        if play.scores.best(play.game.card.id) is some(taps) {
+          <small id="best">"Best: {taps.with_noun("tap", "taps")}"</small>
+          " "
+        }
+        <small>{describe_card(play.game.card.id)}</small>
+      </h2>
       <Target/>
     </section>
     <section class="bench-side">

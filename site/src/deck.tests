@@ -16,7 +16,7 @@ test "a win leads on to the next card, and is remembered" {
   wait(200ms)
   expect is_iron(color(tab, "#card", 180, 120)) and is_iron(color(tab, "#card", 420, 360))
   tab.back()
-  expect tab.texts(title) == ["One bar Card 1 of 12"]
+  expect tab.texts(title) == ["One bar Best: 2 taps Card 1 of 12"]
 
   tab.visit("/")
   expect tab.texts(title) == ["Arches Card 2 of 12"]
@@ -32,8 +32,20 @@ test "a won card can be played again for a better score" {
   tab.click(css(".thumbnail", showing: "One bar"))
   expect blocks(tab) == ["bar, on the rack"]
   press(tab, first_answer)
+  expect tab.texts(css("#best")) == ["Best: 1 tap"]
   tab.click("Cards 1/12")
   expect tab.texts(css(".thumbnail small"))[0] == "Matched in 1 tap"
+}
+
+test "a score that was saved earlier shows beside its card's title, dealt or not" {
+  set_time_limit(120s)
+  tab = open("/?card=small-2")
+  tab.store(:local, "scores", `{"fewest_taps":{"2":3,"small-1":1}}`)
+  expect tab.texts(title) == ["Deal 2 A small card"]
+  tab.visit("/?card=small-1")
+  expect tab.texts(title) == ["Deal 1 Best: 1 tap A small card"]
+  tab.visit("/?card=2")
+  expect tab.texts(title) == ["Arches Best: 3 taps Card 2 of 12"]
 }
 
 test "looking through the cards doesn't disturb a game" {
