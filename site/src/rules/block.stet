@@ -1,4 +1,5 @@
 // The magnets, and the ways in which one can be turned and moved.
+import json { Json }
 
 // A cell of the tray, counted from its top left corner.
 pub data Cell { x: Int, y: Int }
@@ -23,7 +24,7 @@ pub table Shape | picture: Str {
   corner        | "N../#../##S"
 }
 
-// A magnet in one position. Only this file can make one.
+// A magnet in one position. Only this file can make one, but one that's read from JSON may be bent.
 pub type Block {
   pub readonly shape: Shape,
   pub readonly cells: List<Cell>,
@@ -32,6 +33,8 @@ pub type Block {
 }
   // Its poles are in the middles of two of its own cells.
   claim @cells.has(@north) and @cells.has(@south) and @north != @south
+
+pub Block is Json
 
 // The block as its picture shows it.
 pub fn Block.new(shape: Shape) -> Block {
@@ -154,6 +157,8 @@ pub fn Block.reversed(self) -> Block {
 
 // The eight ways to turn and flip the block, some of which may look alike.
 pub fn Block.poses(self) -> List<Block> {
+  claim every pose in result { is_same_magnet(pose, self) }
+
   var poses: List<Block> = [self, @flipped()]
   for earlier in 0..6 { poses.push(poses[earlier].turned()) }
   poses

@@ -55,6 +55,12 @@ pub fn Game.new(take card: Card) -> Game {
   Game { tray: card.starting_tray(), card, history: History<Tray>.new() }
 }
 
+// A game that carries on from an earlier visit. `tapped` is the tray as it was at the last tap.
+pub fn Game.resumed(take card: Card, take tray: Tray, tapped: Tray?, taps: Int) -> Game {
+  settled = tapped.map(then => Settling { tray: then, verdict: judge(card.answer, then) })
+  Game { card, tray, settled, taps, history: History<Tray>.new() }
+}
+
 pub fn Game.selected_piece(self) -> Piece? { @tray.pieces[try @selected] }
 
 // This is none if the blocks have changed since the last tap, other than by reversing every pole.
@@ -76,7 +82,7 @@ pub fn Game.verdict(self) -> Verdict? {
   settled.verdict
 }
 
-spec fn Game.has_changed(self) -> Bool {
+pub spec fn Game.has_changed(self) -> Bool {
   not (@settled is some(settled) and is_same_answer(settled.tray, @tray))
 }
 

@@ -1,18 +1,6 @@
 import ./card { TraySize }
 import ./course { lessons }
-
-fn lay(edit game: Game, index: Int, x: Int, y: Int) {
-  game.select(index)
-  if not game.lay_at(Cell { x, y }) { panic("there's no room") }
-}
-
-// The second card has two bars that point opposite ways. These point the same way.
-fn two_bars() -> Game {
-  var game = Game(Card(:lesson(2)))
-  lay(edit game, 0, 0, 0)
-  lay(edit game, 1, 0, 2)
-  game
-}
+import ./moves { Move, lay, make, two_bars }
 
 test "swapping the poles of either bar wins, but only after a tap" {
   var game = two_bars()
@@ -188,34 +176,6 @@ test "so can a dealt card" (size: TraySize, seed: u32) {
   for block in game.card.answer.laid() { copy_block(edit game, block) }
   game.tap()
   expect game.is_won and game.taps == 1
-}
-
-type Small = Int where 0 <= it <= 3
-type Step = Int where -1 <= it <= 1
-
-type Move =
-  | select(Small)
-  | lay(Small, Small)
-  | twist(Twist)
-  | nudge(Step, Step)
-  | take_out
-  | reverse_all
-  | empty
-  | undo
-  | tap
-
-fn make(edit game: Game, move: Move) {
-  match move {
-    :select(index) => game.select(index)
-    :lay(x, y) => _ = game.lay_at(Cell { x, y })
-    :twist(twist) => game.twist(twist)
-    :nudge(right, down) => game.nudge(right, down)
-    :take_out => game.take_out()
-    :reverse_all => game.reverse_every_pole()
-    :empty => game.empty_tray()
-    :undo => game.undo()
-    :tap => game.tap()
-  }
 }
 
 test "no moves can bend a block, or leave one in the hand that isn't selected" (moves: List<Move>) {

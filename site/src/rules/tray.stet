@@ -1,5 +1,6 @@
 // The tray and its blocks. Only this file can change one, so only this file has to keep blocks
 // apart.
+import json { Json }
 import ./block { Block, Cell, is_look_alike }
 
 // A block that's in the hand is held above the tray. It takes up no cell, and adds nothing to the
@@ -23,6 +24,7 @@ pub type Tray {
     }
   }
   // No two blocks share a cell.
+  // allow(slow-guard): A tray has a few blocks, and is only read from the player's own browser.
   claim every i, a in @pieces {
     every j, b in @pieces {
       if i != j and a.place == :in_tray and b.place == :in_tray {
@@ -31,7 +33,10 @@ pub type Tray {
     }
   }
 
-// So no pole lies beyond the wall, or on another block.
+// A tray that breaks those claims can't be read.
+pub Tray is Json
+
+// No pole lies beyond the wall, or on another block.
 pub proof fn poles_have_cells_to_themselves(tray: Tray) {
   claim every i, piece in tray.pieces {
     every pole in [piece.block.north, piece.block.south] {
@@ -117,6 +122,18 @@ pub fn Tray.put_on_rack(edit self, index: Int, block: Block) {
   @pieces[index] = Piece { block, place: :on_rack }
 }
 
+// The same packing with nothing held. Blocks on the rack forget where they last lay.
+pub fn Tray.put_away(self) -> Tray {
+  claim is_same_packing(result, self)
+
+  Tray { ..self, pieces: @pieces.map(piece => piece.put_away()) }
+}
+
+fn Piece.put_away(self) -> Piece {
+  if @place == :in_tray { return self }
+  Piece { block: @block.moved_to(Cell { x: 0, y: 0 }), place: :on_rack }
+}
+
 // The same packing with every pole reversed.
 pub fn Tray.reversed(self) -> Tray {
   claim result.pieces.size == @pieces.size
@@ -173,6 +190,20 @@ pub fn Tray.looks_like(self, other: Tray) -> Bool {
 // Filings have no arrows, so a packing is the same answer with every pole reversed.
 pub spec fn is_same_answer(a: Tray, b: Tray) -> Bool {
   is_same_packing(a, b) or is_same_packing(a.reversed(), b)
+}
+
+pub proof fn only_the_packings_are_compared(a: Tray, b: Tray, like_a: Tray, like_b: Tray) {
+  require is_same_packing(like_a, a) and is_same_packing(like_b, b)
+  claim is_same_answer(like_a, like_b) == is_same_answer(a, b)
+
+  like_packings_compare_alike(a, b, like_a, like_b)
+  like_packings_compare_alike(a.reversed(), b, like_a.reversed(), like_b)
+}
+
+proof fn like_packings_compare_alike(a: Tray, b: Tray, like_a: Tray, like_b: Tray) {
+  require is_same_packing(like_a, a) and is_same_packing(like_b, b)
+  claim is_part_of(like_a, like_b) == is_part_of(a, b)
+  claim is_part_of(like_b, like_a) == is_part_of(b, a)
 }
 
 pub fn Tray.counts_as(self, other: Tray) -> Bool {
