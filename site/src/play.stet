@@ -1,13 +1,14 @@
 // The game that's on the table. The page's address says which card it's for.
+import browser
 import router
 import storage
 import ./commands { Command, carry_out }
 import ./grip { Grip }
 import ./picture/sheet { Vector }
-import ./rules/card { Card, CardId, TraySize }
+import ./rules/card { CardId, TraySize }
 import ./rules/course { lessons }
-import ./rules/game { Game }
 import ./rules/scores { Scores }
+import ./shelf
 import ./sound
 
 const deals_per_size = 100_000
@@ -15,7 +16,7 @@ const deals_per_size = 100_000
 live saved_scores = storage.slot("scores", Scores())
 pub live scores = @saved_scores.value
 
-pub var game = Game(Card(card_in_address()))
+pub var game = shelf.load(card_in_address())
 pub var round = 0
 pub var was_refused = false
 var press: Grip? = none
@@ -37,8 +38,16 @@ task follow_address {
   if router.query("card") != id.code() { router.replace("?card={id.code()}") }
 }
 
+// Back can wake a page that the browser had frozen, and its card may have been played since.
+task follow_waking {
+  loop {
+    showing = await window.next_pageshow()
+    if showing.persisted { start(@game.card.id) }
+  }
+}
+
 fn start(id: CardId) {
-  @game = Game(Card(id))
+  @game = shelf.load(id)
   @round += 1
   @was_refused = false
   @press = none
@@ -67,9 +76,10 @@ pub fn run(command: Command) {
   }
 
   was_won = @game.is_won
-  laid_before = @game.tray.laid()
+  before = copy @game.tray
   @was_refused = not carry_out(command, edit @game)
-  if @game.tray.laid() != laid_before { sound.clack() }
+  if not was_won and (command == :tap or @game.tray != before) { shelf.save(@game) }
+  if @game.tray.laid() != before.laid() { sound.clack() }
   if command == :tap { knock() }
   if @game.is_won and not was_won { celebrate(@game.card.id, @game.taps) }
 }

@@ -7,13 +7,17 @@ import ../play
 
 pub view LooseFilings(pixels: Int) {
   var grains = sprinkle(1)
-  var shown = settle(@grains, play.game.tray)
+  var shown = settle(@grains, play.game.settled?.tray else play.game.card.starting_tray())
+  var knocks_at_start = play.knocks
 
   // Watching a count is much cheaper than watching thousands of filings.
   var frames_moved = 0
 
   task settle_down {
     restart on play.knocks
+
+    // A saved game's filings are already lying as they fell.
+    if play.knocks == @knocks_at_start { return }
 
     after = settle(@grains, play.game.settled?.tray else return)
     before = copy @shown
