@@ -229,6 +229,7 @@ dialog h2 { font: bold 1.35rem var(--font-heading) }
 .thumbnail[aria-current="true"] { box-shadow: inset 0 0 0 2px var(--brass) }
 .thumbnail small { color: var(--faint) }
 .thumbnail .matched { color: var(--good) }
+.thumbnail .in-progress { color: var(--brass) }
 
 @media (prefers-reduced-motion: reduce) {
   .stamp { animation: none }

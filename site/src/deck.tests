@@ -58,6 +58,31 @@ test "looking through the cards doesn't disturb a game" {
   expect blocks(tab) == ["bar, north at A1, south at C1"]
 }
 
+test "the list follows another tab's progress, and shows it beside a best score" {
+  set_time_limit(120s)
+  (list, other) = (open("/?card=2"), open("/?card=1"))
+  list.click("Cards 0/12")
+  standing = css(".thumbnail:first-child small")
+  press(other, "1 r down")
+  expect list.texts(standing) == ["In progress, 0 taps"]
+  press(other, "backspace")
+  expect list.texts(standing) == ["Not matched yet"]
+  press(other, "down right t")
+  expect list.texts(standing) == ["Matched in 1 tap"]
+  other.reload()
+  press(other, "1 down t")
+  expect list.texts(standing) == ["Matched in 1 tap", "In progress, 1 tap"]
+}
+
+test "the card on the table is listed as in progress, even if it can't be saved" {
+  set_time_limit(120s)
+  tab = open("/")
+  tab.set_storage_full(true)
+  press(tab, "1 down")
+  tab.click("Cards 0/12")
+  expect tab.texts(css(".thumbnail small"))[..2] == ["In progress, 0 taps", "Not matched yet"]
+}
+
 test "wins in two tabs are both kept" {
   set_time_limit(120s)
   (first, second) = (open("/?card=1"), open("/?card=2"))

@@ -74,6 +74,9 @@ test "after a look at another card, a figure that was out of date still is" {
   tab.click("Cards 0/12")
   tab.click(css(".thumbnail", showing: "One bar"))
   expect blocks(tab) == ["bar, on the rack"]
+  tab.click("Cards 0/12")
+  expect tab.texts(css(".thumbnail small"))[..2] == ["Not matched yet", "In progress, 1 tap"]
+  tab.click("Close")
   tab.back()
   expect blocks(tab) == [missed_bars[0], "bar, north at C3, south at A3"]
   expect figures(tab) == ["1 tap", "19.9° off"] and is_dimmed(tab)

@@ -5,7 +5,7 @@ import ./rules/card { Card, CardId }
 import ./rules/game { Game }
 import ./rules/saved_game { SavedGame, resume }
 
-fn key_for(id: CardId) -> Text { "game/{id.code()}" }
+pub fn key_for(id: CardId) -> Text { "game/{id.code()}" }
 
 pub fn load(id: CardId) -> Game {
   text = Storage.get(:local, key_for(id)) else return Game(Card(id))

@@ -86,6 +86,12 @@ pub spec fn Game.has_changed(self) -> Bool {
   not (@settled is some(settled) and is_same_answer(settled.tray, @tray))
 }
 
+// This is none unless the card is in progress.
+pub fn Game.taps_so_far(self) -> Int? {
+  has_begun = @taps > 0 or not @tray.laid().is_empty()
+  if has_begun and not @is_won { @taps } else { none }
+}
+
 // From a tap until the player next reaches for a block.
 pub fn Game.is_showing_pattern(self) -> Bool { @selected is none and @verdict() is not none }
 

@@ -31,6 +31,22 @@ test "a tap isn't counted if the tray is empty or unchanged, or the card is won"
   expect game.is_won and game.taps == 2
 }
 
+test "a card is in progress while it has a laid block or a counted tap, until it's won" {
+  var game = Game(Card(:lesson(2)))
+  game.select(0)
+  game.twist(:turn)
+  game.tap()
+  expect game.taps_so_far() is none
+
+  game = two_bars()
+  expect game.taps_so_far() == 0
+  game.tap()
+  game.empty_tray()
+  expect game.taps_so_far() == 1
+  for move in [Move.undo, :select(0), :twist(:swap_poles), :tap] { make(edit game, move) }
+  expect game.is_won and game.taps_so_far() is none
+}
+
 type Detour =
   | undone
   | out_and_in

@@ -1,9 +1,12 @@
 // The dialog in which to choose a card.
 import icons { Icon }
+import storage
 import widgets/dialog
 import ../play
 import ../rules/card { Card, CardId, LessonNumber, TraySize }
 import ../rules/course { lessons }
+import ../rules/saved_game { SavedGame, resume }
+import ../shelf
 import ./miniature { Miniature }
 
 pub view Deck(on.close) {
@@ -45,10 +48,29 @@ view Thumbnail(number: LessonNumber, on.choose) {
   >
     <Miniature lesson={number}/>
     <span>"{number}. {title}"</span>
-    if play.scores.best(:lesson(number)) is some(taps) {
-      <small class="matched">"Matched in {taps.with_noun("tap", "taps")}"</small>
-    } else {
-      <small>"Not matched yet"</small>
-    }
+    <Standing id={:lesson(number)}/>
   </button>
+}
+
+view Standing(id: CardId) {
+  live saved = storage.slot<SavedGame?>(shelf.key_for(id), none)
+
+  // The game on the table counts even if the browser couldn't save it.
+  live taps_so_far = if play.game.card.id == id and not play.game.is_won {
+    play.game.taps_so_far()
+  } else if @saved.value is some(found) {
+    resume(Card(id), found).taps_so_far()
+  } else {
+    none
+  }
+
+  if play.scores.best(id) is some(taps) {
+    <small class="matched">"Matched in {taps.with_noun("tap", "taps")}"</small>
+  } else if @taps_so_far is none {
+    <small>"Not matched yet"</small>
+  }
+
+  if @taps_so_far is some(taps) {
+    <small class="in-progress">"In progress, {taps.with_noun("tap", "taps")}"</small>
+  }
 }
