@@ -221,6 +221,7 @@ dialog h2 { font: bold 1.35rem var(--font-heading) }
   display: flex;
   flex-direction: column;
   align-items: start;
+  justify-content: start;
   gap: 0.1rem;
   padding: 0.4rem;
   border-radius: 8px;
