@@ -53,9 +53,9 @@ to undo. Emptying the tray keeps the count.
 - A card is in progress if it has a block in the tray or a counted tap, and the list of the course's
   cards says so.
 - A win ends the saved game, and the moves that follow it aren't saved. The card next opens afresh.
-- A saved game that's damaged, or isn't a legal tray of that card's blocks, opens afresh. Best scores
-  are kept apart from the games.
-- If the browser can't save, play goes on, and a card that you leave comes back as it was last saved.
+- A saved game that's damaged, or isn't a legal tray of that card's blocks, opens afresh. Best
+  scores are kept apart from the games.
+- If the browser can't save, play goes on, and a card comes back as it was last saved.
 - Tabs on different cards never disturb each other. **With two tabs on one card, only the later
   move's game is kept.** Just opening a card or choosing a block isn't a move.
 
@@ -88,8 +88,8 @@ These hold for every call that returns. It isn't proved that the code never pani
   stays laid. That a held one stays held is only tested.
 - A turn or an arrow never sends a block to the rack, or leaves it held over cells where it would
   fit. Taking one out puts it on the rack.
-- A card starts with an empty tray of its own size, and its own shapes on the rack. Emptying the
-  tray goes back to that.
+- A new game starts with an empty tray of its card's size, and its card's shapes on the rack.
+  Emptying the tray goes back to that.
 
 **Judging**
 - The field is the sum of the pushes and pulls of the poles in the tray, each rounded to a whole
@@ -116,6 +116,15 @@ These hold for every call that returns. It isn't proved that the code never pani
   adds none. No other move, not even undo, changes the count, the last verdict or a win.
 - Recording a score keeps that card's fewest taps, and changes no other card's. When the page
   records one, and saving it, are only tested.
+- A press that goes down on a cell never ends as a tap. Telling whether a point is on a cell is only
+  tested, and so is that the rest of the paper does tap.
+
+**Saved games**
+- Whatever saved game is read, the tray has the card's size and just the card's blocks, none of them
+  bent, held or chosen. The count isn't negative, and the card isn't won.
+- If a game is saved and then accepted, it comes back with its laid blocks where they lay and the
+  rest on the rack. It has the same count, figure and ring, and its tray counts as unchanged just if
+  it did before. That every unwon game is accepted, and its trip through JSON, are only tested.
 
 ### What's checked as it runs
 
@@ -123,6 +132,9 @@ These panic if they're false, and the tests try every shape and lesson, and many
 
 - A shape's picture has an N and an S, and a tray has at least one row and column.
 - A lesson's diagram is a packing of known shapes, and a deal finds a packing.
+
+A stored tray is checked each time that it's read. If a block crosses its wall or shares a cell, the
+card opens afresh.
 
 ### What's only tested
 
@@ -137,19 +149,23 @@ These panic if they're false, and the tests try every shape and lesson, and many
   dealing the same card. Only a sample of the deals is tried.
 - The filings that are drawn follow the field that's judged, and don't move when every pole is
   reversed. They're left a little ragged on purpose, most of all where the field is weak.
+- When the page saves, resumes and ends a game, also with two tabs or full storage, and what it says
+  of progress and best scores.
 - The page itself: that keys and gestures make the right moves, and that it draws the game's blocks,
   figure, ring, message and count. After a move the old figure is dimmed, and its ring is dashed.
 
-No test listens to the sounds.
+No test listens to the sounds. Going Back to a page that the browser had frozen has only been tried
+by hand.
 
 ## The code
 
 It's all in site/src.
 
-- rules/ has the blocks, the tray, the field, the judging and the cards. All the claims are here,
-  apart from the one on the message, in words.stet.
+- rules/ has the blocks, the tray, the field, the judging, the cards and saved games. All the claims
+  are here, apart from one on the message, in words.stet, and one on a press, in grip.stet.
 - picture/ works out where things are drawn, and draws them.
 - commands.stet and grip.stet turn keys and gestures into moves, and play.stet holds the game.
+- shelf.stet keeps each card's game in the browser, under a key such as `game/2`.
 - app.stet and views/ have the markup, and words.stet has the page's messages.
 
 It uses Stet's look, icons, dialog, shortcuts, tooltips and extra/undo. It leaves out extra/sortable
