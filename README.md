@@ -25,6 +25,8 @@ It's written in Stet, whose pages are experimental. It has only been tried in Ch
 | Swap its poles | **Swap poles** | S |
 | Take it out | Drag it off the paper | Backspace |
 | Settle the filings | Press the paper outside the tray's cells, or **Tap the paper** | T |
+| Take a hint | **Hint** | H |
+| Pencil a mark | Press a cell of the card | Tab to the card, the arrows, then Enter or Space |
 
 A press on an empty cell does nothing, and leaves the chosen block chosen. A press counts where it
 goes down, even if it slips a little before it lifts.
@@ -36,25 +38,56 @@ doesn't fit, it's held askew above the tray. There it takes no cell and makes no
 to the rack if you choose another block or tap the paper. One that hangs over a wall is drawn far
 enough in to show both its pole marks. Swapping poles never moves a block.
 
-The browser remembers the fewest taps in which you've matched each card, dealt or not, and the page
-shows that beside the card's title. A tap isn't counted if the tray is empty or unchanged. It's
-unchanged if it looks just as it did at the last tap, or would with every pole reversed, whatever
-moves came between. The count stops when the card is won.
+The browser remembers your best win of each card, dealt or not, and the page shows it beside the
+card's title. The best has the fewest hints, and then the fewest taps. A tap isn't counted if the
+tray is empty or unchanged. It's unchanged if it looks just as it did at the last tap, or would with
+every pole reversed, whatever moves came between. The count stops when the card is won.
 
-The ring is where the filings differ most. The mistake may lie outside it.
+The ring is where the filings differ most. The mistake may lie outside it. A tap on an empty tray
+shows "No field", with no needle or ring.
+
+## Hints
+
+A hint lays one block of a *solution*, which is any packing of all the card's blocks with exactly
+the card's poles, or all of them reversed. A solution *keeps* a laid block if it has one of the same
+shape, cells and poles.
+
+- It takes the solutions that keep the most laid blocks, and of those, the ones that agree with the
+  most pencil marks. Of their blocks that the tray lacks, it lays the one whose north comes first in
+  reading order, and then whose south does.
+- It uses a block of that shape that the solution doesn't keep: a laid one if it can, and then the
+  lowest number. That block ends up chosen. Any other that's in its way, or held, goes to the rack.
+- The message names the block and its poles until your next action. A hint isn't a tap, so it
+  settles no filings and wins nothing.
+- If a tap would already win, a hint changes nothing and isn't counted. A won card gives no hints.
+- One undo takes back all that a hint moved, but not its count. Hints are shown after taps, as in
+  "2 taps, 1 hint", and a win with hints counts as matched.
+
+## Pencil marks
+
+Pressing a cell of the card marks it N, then S, then clears it. The mark shows in that cell's corner
+on both card and paper. Marks cost nothing, are never judged, and never make a figure out of date.
+
+- Each change of a mark is one step of undo. Reversing every pole reverses the marks in the same
+  step, even with an empty tray. Emptying the tray leaves them.
+- While the keyboard's focus is on the card, the arrows go from cell to cell. A block's number gives
+  them back to that block. Marking with the pointer leaves the focus where it was.
 
 ## Saved games
 
-Each card, in the course or dealt, keeps its own game in the browser after every move or tap. When
-you come back, the blocks and the count are as you left them, and so are the last tap's filings,
-figure, ring and clue. A block that was held is on the rack, nothing is chosen, and there's nothing
-to undo. Emptying the tray keeps the count.
+Each card, in the course or dealt, keeps its own game in the browser after every move, mark, hint
+or tap. When you come back, the blocks, marks and counts are as you left them, and so are the last
+tap's filings, figure, ring and clue. A block that was held is on the rack, nothing is chosen, and
+there's nothing to undo. Emptying the tray keeps the counts.
 
-- A card is in progress if it has a block in the tray or a counted tap, and the list of the course's
-  cards says so.
+- A card is in progress if it has a block in the tray, a mark, a hint or a counted tap, and the list
+  of the course's cards says so.
+- Games and scores from before there were hints still load, with no hints or marks.
+- **Unfinished deals are never cleared.** At about 2 KB each, some 2,500 would fill the browser's
+  storage.
 - A win ends the saved game, and the moves that follow it aren't saved. The card next opens afresh.
-- A saved game that's damaged, or isn't a legal tray of that card's blocks, opens afresh. Best
-  scores are kept apart from the games.
+- A saved game that's damaged, isn't a legal tray of that card's blocks, or has a negative count or
+  a mark outside the tray, opens afresh. Best scores are kept apart from the games.
 - If the browser can't save, play goes on, and a card comes back as it was last saved.
 - Tabs on different cards never disturb each other. **With two tabs on one card, only the later
   move's game is kept.** Just opening a card or choosing a block isn't a move.
@@ -66,10 +99,14 @@ to undo. Emptying the tray keeps the count.
 3. Any packing wins if its filings lie within 3° of the card's on average. That's measured at 16
    points in each cell, and along a border just outside the tray. Only the pattern counts, and not
    which blocks made it.
-4. Leaving an unwon card and coming back changes neither where its laid blocks lie, nor its count,
-   nor whether the next tap is counted.
+4. Leaving an unwon card and coming back changes neither where its laid blocks lie, nor its marks,
+   nor its counts, nor whether the next tap is counted.
 5. Whatever the browser has stored, a card has just its own blocks, and they keep rule 1.
 6. No press on a cell of the tray costs a tap.
+7. From any tray and any marks, hints alone reach a tray that wins, in no more hints than the card
+   has blocks. None of them moves a block that an earlier one in that run laid.
+8. Every hint that lays a block counts toward that game's score, even if you undo it, empty the
+   tray, or leave and come back.
 
 The field is a simple, flat one. Each block has two poles, whose pull falls off as one over the
 distance, and the rest of its metal has no effect.
