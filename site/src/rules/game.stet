@@ -3,6 +3,7 @@ import extra/undo { History }
 import ./block { Block, Cell, is_same_magnet }
 import ./card { Card }
 import ./pattern { Verdict, judge }
+import ./pencil { Marks }
 import ./poles { has_same_poles }
 import ./tray { Piece, Tray, is_same_answer, is_same_packing }
 
@@ -27,15 +28,19 @@ pub fn twisted(block: Block, twists: [Twist]) -> Block {
 // Filings stay as they fell until the next tap, even if the blocks have moved since.
 pub data Settling { tray: Tray, verdict: Verdict }
 
+// What one undo brings back.
+data Snapshot { tray: Tray, marks: Marks }
+
 pub type Game {
   pub readonly card: Card,
   pub readonly tray: Tray,
+  pub readonly marks: Marks = Map(),
   pub readonly selected: Int? = none,
   pub readonly settled: Settling? = none,
   // How many arrangements have been tried. The count stops when the card is won.
   pub readonly taps: Int = 0,
   pub readonly is_won: Bool = false,
-  history: History<Tray>,
+  history: History<Snapshot>,
 }
   // What the paper shows is the verdict on the tray that was under it at the last tap.
   claim if @settled is some(settled) {
@@ -47,18 +52,25 @@ pub type Game {
     @settled == old @settled and @taps == old @taps and @is_won == old @is_won
   }
   claim every method { @card == old @card }
+  claim every method except [mark, reverse_every_pole, undo] { identical(@marks, old @marks) }
 
 pub fn Game.new(take card: Card) -> Game {
   claim result.card == card and result.tray == card.starting_tray()
   claim result.settled is none and result.taps == 0 and not result.is_won
 
-  Game { tray: card.starting_tray(), card, history: History<Tray>.new() }
+  Game { tray: card.starting_tray(), card, history: History<Snapshot>.new() }
 }
 
 // A game that carries on from an earlier visit. `tapped` is the tray as it was at the last tap.
-pub fn Game.resumed(take card: Card, take tray: Tray, tapped: Tray?, taps: Int) -> Game {
+pub fn Game.resumed(
+  take card: Card,
+  take tray: Tray,
+  take marks: Marks,
+  tapped: Tray?,
+  taps: Int,
+) -> Game {
   settled = tapped.map(then => Settling { tray: then, verdict: judge(card.answer, then) })
-  Game { card, tray, settled, taps, history: History<Tray>.new() }
+  Game { card, tray, marks, settled, taps, history: History<Snapshot>.new() }
 }
 
 pub fn Game.selected_piece(self) -> Piece? { @tray.pieces[try @selected] }
@@ -88,7 +100,7 @@ pub spec fn Game.has_changed(self) -> Bool {
 
 // This is none unless the card is in progress.
 pub fn Game.taps_so_far(self) -> Int? {
-  has_begun = @taps > 0 or not @tray.laid().is_empty()
+  has_begun = @taps > 0 or not @tray.laid().is_empty() or not @marks.is_empty()
   if has_begun and not @is_won { @taps } else { none }
 }
 
@@ -243,33 +255,73 @@ pub fn Game.nudge(edit self, right: Int, down: Int) {
   }
 }
 
+pub fn Game.mark(edit self, cell: Cell) {
+  require @tray.has_cell(cell)
+  claim ((old @marks).get(cell), @marks.get(cell)) is (none, some(:north))
+    | (some(:north), some(:south))
+    | (some(:south), none)
+  claim every other: Cell {
+    other == cell or @marks.get(other) == (old @marks).get(other)
+  }
+
+  // It disturbs no block, and so can't make a figure out of date.
+  claim @tray == old @tray and @selected == old @selected
+
+  before = @snapshot()
+  pencil.cycle(edit @marks, cell)
+  @end_step(before)
+}
+
 pub fn Game.reverse_every_pole(edit self) {
   claim @tray == (old @tray).reversed()
+  claim every cell: Cell {
+    ((old @marks).get(cell), @marks.get(cell)) is (none, none)
+      | (some(:north), some(:south))
+      | (some(:south), some(:north))
+  }
 
-  @history.change(edit @tray, tray => tray = tray.reversed())
+  before = @snapshot()
+  @tray = @tray.reversed()
+  pencil.swap_all(edit @marks)
+  @end_step(before)
 }
 
 pub fn Game.empty_tray(edit self) {
   claim @tray == @card.starting_tray()
 
-  start = @card.starting_tray()
-  @history.change(edit @tray, tray => tray = start)
+  before = @snapshot()
+  @tray = @card.starting_tray()
+  @end_step(before)
   @selected = none
 }
 
 pub fn Game.can_undo(self) -> Bool { @history.can_undo() }
 
 pub fn Game.undo(edit self) {
-  @history.undo(edit @tray)
+  var snapshot = @snapshot()
+  @history.undo(edit snapshot)
+  @tray = snapshot.tray
+  @marks = snapshot.marks
   if @held() is some(held) { @selected = held }
 }
 
 fn Game.lay_or_hold(edit self, index: Int, block: Block) {
-  @history.change(edit @tray, tray => if not tray.lay(index, block) { tray.hold(index, block) })
+  before = @snapshot()
+  if not @tray.lay(index, block) { @tray.hold(index, block) }
+  @end_step(before)
 }
 
 fn Game.put_on_rack(edit self, index: Int, block: Block) {
-  @history.change(edit @tray, tray => tray.put_on_rack(index, block))
+  before = @snapshot()
+  @tray.put_on_rack(index, block)
+  @end_step(before)
+}
+
+fn Game.snapshot(self) -> Snapshot { Snapshot { tray: @tray, marks: @marks } }
+
+// Makes all that has changed since `before` one step of undo.
+fn Game.end_step(edit self, take before: Snapshot) {
+  if before != @snapshot() { @history.record(before) }
 }
 
 // Every position in which the tray has room for this block, nearest first.

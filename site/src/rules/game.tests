@@ -221,15 +221,15 @@ test "wherever moves leave a block, swapping its poles changes nothing else" (mo
   }
 }
 
-test "undo goes back through every tray that there has been, one at a time" (moves: List<Move>) {
-  var game = Game(Card(:lesson(8))), earlier = List<Tray>()
+test "undo goes back through every tray and mark, one at a time" (moves: List<Move>) {
+  var game = Game(Card(:lesson(8))), earlier = List<(Tray, Marks)>()
   game.select(0)
   for move in moves + List.filled(moves.size, Move.undo) {
-    before = copy game.tray
+    before = (copy game.tray, copy game.marks)
     make(edit game, move)
     if move == :undo {
-      expect game.tray == (earlier.pop() else before)
-    } else if game.tray != before {
+      expect (game.tray, game.marks) == (earlier.pop() else before)
+    } else if (game.tray, game.marks) != before {
       earlier.push(before)
     }
 

@@ -29,6 +29,7 @@ pub type Move =
   | empty
   | undo
   | tap
+  | mark(u8)
 
 pub fn make(edit game: Game, move: Move) {
   match move {
@@ -41,5 +42,6 @@ pub fn make(edit game: Game, move: Move) {
     :empty => game.empty_tray()
     :undo => game.undo()
     :tap => game.tap()
+    :mark(choice) => game.mark(game.tray.cells()[Int(choice) % game.tray.cells().size])
   }
 }

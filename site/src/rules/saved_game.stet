@@ -4,15 +4,21 @@ import ./block { Block, Cell, is_same_magnet }
 import ./card { Card }
 import ./game { Game }
 import ./pattern { judge }
+import ./pencil { Marks }
 import ./poles
 import ./tray { Piece, Tray }
 
 // `tapped` is the tray as it was at the last tap. The figure, the ring and the clue follow from it.
-pub data SavedGame { tray: Tray, tapped: Tray?, taps: Int }
+pub data SavedGame { tray: Tray, tapped: Tray?, taps: Int, marks: Marks = Map() }
 SavedGame is Json { is_saved = true }
 
 pub fn SavedGame.new(game: Game) -> SavedGame {
-  SavedGame { tray: game.tray.put_away(), tapped: game.settled?.tray.put_away(), taps: game.taps }
+  SavedGame {
+    tray: game.tray.put_away(),
+    tapped: game.settled?.tray.put_away(),
+    taps: game.taps,
+    marks: game.marks,
+  }
 }
 
 // The card opens afresh unless the saved game is one that could have been played on it.
@@ -21,9 +27,10 @@ pub fn resume(take card: Card, saved: SavedGame?) -> Game {
   claim result.card == card and is_tray_of(card, result.tray)
   claim if result.settled is some(settled) { is_tray_of(card, settled.tray) }
   claim result.selected is none and result.taps >= 0 and not result.is_won
+  claim every cell, _ in result.marks { result.tray.has_cell(cell) }
 
   if saved is some(found) and found.is_possible(card) {
-    Game.resumed(card, found.tray, found.tapped, found.taps)
+    Game.resumed(card, found.tray, found.marks, found.tapped, found.taps)
   } else {
     Game(card)
   }
@@ -41,6 +48,7 @@ spec fn is_tray_of(card: Card, tray: Tray) -> Bool {
 
 fn SavedGame.is_possible(self, card: Card) -> Bool {
   if not belongs_to(card, @tray) { return false }
+  if not @marks.all((cell, _) => @tray.has_cell(cell)) { return false }
   tapped = @tapped else return @taps == 0
 
   // A tap on any block was counted. Nobody taps billions of times, and such a count could overflow.
@@ -99,6 +107,7 @@ pub proof fn coming_back_changes_nothing(game: Game) {
 
 spec fn is_kept(game: Game, back: Game) -> Bool {
   back.taps == game.taps
+    and back.marks == game.marks
     and back.has_changed() == game.has_changed()
     and back.settled?.verdict == game.settled?.verdict
     and back.tray.pieces.size == game.tray.pieces.size

@@ -4,7 +4,10 @@ import ./moves { Move, make, two_bars }
 fn read_back(card: Card, text: Str) -> Game { resume(card, json.try_decode<SavedGame>(text)) }
 
 fn is_fresh(game: Game) -> Bool {
-  game.tray == game.card.starting_tray() and game.taps == 0 and game.settled is none
+  game.tray == game.card.starting_tray()
+    and game.taps == 0
+    and game.settled is none
+    and game.marks.is_empty()
 }
 
 test "any unwon game comes back as it was left, and its next tap counts alike" (
@@ -23,6 +26,7 @@ test "any unwon game comes back as it was left, and its next tap counts alike" (
 
     var back = read_back(game.card, json.encode(SavedGame(game)))
     expect back.tray.laid() == game.tray.laid() and back.taps == game.taps
+    expect back.marks == game.marks
     expect back.settled?.tray.laid() == game.settled?.tray.laid()
     expect back.settled?.verdict == game.settled?.verdict and back.verdict() == game.verdict()
     expect back.held() is none and back.selected is none and not back.can_undo()
@@ -40,6 +44,7 @@ test "any unwon game comes back as it was left, and its next tap counts alike" (
 fn saved_miss() -> SavedGame {
   var game = two_bars()
   game.tap()
+  game.mark(Cell { x: 1, y: 1 })
   SavedGame(game)
 }
 
@@ -59,6 +64,9 @@ test "a saved game whose text has been altered opens afresh" {
     (`"taps":1`, `"taps":0`),
     (`"taps":1`, `"taps":-1`),
     (`"taps":1`, `"taps":9223372036854775807`),
+    (`"x":1,"y":1`, `"x":3,"y":1`),  // The mark is outside the tray.
+    (`"x":1,"y":1`, `"x":1,"y":-1`),
+    (`"north"]`, `"east"]`),
     ("}", ""),
   )
 
