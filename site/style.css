@@ -143,6 +143,28 @@ main h2 small {
   box-shadow: 0 6px 20px rgb(0 0 0 / 0.35);
 }
 
+.cells {
+  position: absolute;
+  inset: 0;
+  display: flex;
+  flex-direction: column;
+  margin: auto;
+}
+
+.cells div { display: flex; flex: 1 1 0 }
+
+.cells button {
+  flex: 1 1 0;
+  min-width: 0;
+  min-height: 0;
+  border-radius: 0;
+  cursor: pointer;
+  touch-action: manipulation;
+}
+
+.cells button.plain:hover:enabled { background: rgb(60 130 160 / 0.12) }
+.cells button:focus-visible { outline: 3px solid #1c6f96; outline-offset: 0 }
+
 .stamp {
   position: absolute;
   right: 4%;
@@ -168,6 +190,7 @@ main h2 small {
 
 .bench {
   aspect-ratio: 1;
+  outline: none; /* The chosen block's halo shows where the keys go. */
   cursor: pointer;
   touch-action: none;
   user-select: none;

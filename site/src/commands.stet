@@ -18,6 +18,7 @@ pub type Command =
   // The end of a drag. With no corner, the block is dropped on the rack.
   | drop(twists: List<Twist>, corner: Cell?)
   | take_out
+  | mark(Cell)
   | reverse_every_pole
   | empty_tray
   | undo
@@ -42,9 +43,10 @@ pub fn listed_shortcuts() -> List<Shortcut> {
 
 pub fn applies(command: Command, game: Game) -> Bool {
   match command {
-    :choose(_) | :tap => true
+    :choose(_) | :mark(_) | :tap => true
     :let_go | :twist(_) | :nudge(_) | :drop(_, _) | :take_out => game.selected is not none
-    :reverse_every_pole | :empty_tray => not game.tray.laid().is_empty()
+    :reverse_every_pole => not game.tray.laid().is_empty() or not game.marks.is_empty()
+    :empty_tray => not game.tray.laid().is_empty()
     :undo => game.can_undo()
   }
 }
@@ -71,6 +73,7 @@ pub fn carry_out(command: Command, edit game: Game) -> Bool {
     :drop(twists, some(corner)) => return game.lay_at(corner, twists)
     :drop(twists, none) => game.take_out(twists)
     :take_out => game.take_out()
+    :mark(cell) => game.mark(cell)
     :reverse_every_pole => game.reverse_every_pole()
     :empty_tray => game.empty_tray()
     :undo => game.undo()

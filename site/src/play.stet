@@ -77,8 +77,10 @@ pub fn run(command: Command) {
 
   was_won = @game.is_won
   before = copy @game.tray
+  marks_before = copy @game.marks
   @was_refused = not carry_out(command, edit @game)
-  if not was_won and (command == :tap or @game.tray != before) { shelf.save(@game) }
+  is_move = command == :tap or @game.tray != before or @game.marks != marks_before
+  if is_move and not was_won { shelf.save(@game) }
   if @game.tray.laid() != before.laid() { sound.clack() }
   if command == :tap { knock() }
   if @game.is_won and not was_won { celebrate(@game.card.id, @game.taps) }

@@ -28,6 +28,36 @@ pub fn blocks(tab: BrowserTab) -> List<Text> { tab.texts(css("#blocks li")) }
 
 pub fn status(tab: BrowserTab) -> Text { tab.texts(css("#status"))[0] }
 
+pub fn figures(tab: BrowserTab) -> List<Text> { tab.texts(css("#best, #taps, #gap")) }
+
+pub fn is_dimmed(tab: BrowserTab) -> Bool { tab.count(css(".gauge.stale")) == 1 }
+
+pub fn marks(tab: BrowserTab) -> List<Text> { tab.texts(css(".cells button", showing: "marked")) }
+
+// Reads the mark that's drawn on the second card's A1, by how many strokes cross its middle.
+pub fn letter_on_a1(tab: BrowserTab, canvas: Str) -> Text {
+  wait(200ms)
+  inked = List.filled_by(36, step => {
+    seen = color(tab, canvas, 200 + step, 83)
+    seen.a == 255 and seen.r < 170
+  })
+
+  match List.filled_by(35, step => inked[step] and not inked[step + 1]).count(ends => ends) {
+    0 => ""
+    1 => "S"
+    3 => "N"
+    else => "?"
+  }
+}
+
+// What the list of cards says of one lesson.
+pub fn standing(tab: BrowserTab, lesson: Int) -> List<Text> {
+  tab.click(css("header button", showing: "Cards"))
+  lines = tab.texts(css(".thumbnail:nth-child({lesson}) small"))
+  tab.click("Close")
+  lines
+}
+
 pub fn point_at(tab: BrowserTab, x: Int, y: Int) {
   tab.point_at(css(".bench"), F64(x) * scale(tab, ".bench"), F64(y) * scale(tab, ".bench"))
 }

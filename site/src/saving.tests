@@ -1,5 +1,5 @@
 import test_tabs { BrowserTab, css, wait }
-import ./player { blocks, color, is_iron, is_red, open, press, status }
+import ./player { blocks, color, figures, is_dimmed, is_iron, is_red, open, press, status }
 
 with test_tabs
 
@@ -8,10 +8,6 @@ const miss = "1 down 2 down down t"
 const missed_bars: List<Text> = ["bar, north at A1, south at C1", "bar, north at A3, south at C3"]
 const racked_bars: List<Text> = ["bar, on the rack", "bar, on the rack"]
 const clue = "On the card, A1 and A3 attract. Yours are alike, and repel."
-
-fn figures(tab: BrowserTab) -> List<Text> { tab.texts(css("#best, #taps, #gap")) }
-
-fn is_dimmed(tab: BrowserTab) -> Bool { tab.count(css(".gauge.stale")) == 1 }
 
 fn missed_tab() -> BrowserTab {
   tab = open("/?card=2")

@@ -1,8 +1,10 @@
 // What the page says about a game.
+import ./rules/block { Cell }
 import ./rules/card { CardId }
 import ./rules/clue { Clue, nearest_clue }
 import ./rules/course { lessons }
 import ./rules/game { Game }
+import ./rules/poles { Pole }
 import ./rules/tray { Piece, Tray }
 
 pub table describe_card(id: CardId) -> Text {
@@ -17,6 +19,10 @@ pub fn describe_piece(piece: Piece) -> Text {
     :in_hand => "{block.shape.name}, held above the tray"
     :in_tray => "{block.shape.name}, north at {block.north.label()}, south at {block.south.label()}"
   }
+}
+
+pub fn describe_mark(cell: Cell, mark: Pole?) -> Text {
+  if mark is some(pole) { "{cell.label()}, marked {pole.name}" } else { "{cell.label()}, no mark" }
 }
 
 pub fn degrees(tenths: Int) -> Text { "{tenths / 10}.{tenths % 10}°" }

@@ -7,8 +7,29 @@ import ../rules/pattern { ring_radius }
 import ../rules/block { Block }
 import ./bench { Carried, landing, tray_station }
 import ./magnets { at_station, fill_block }
-import ./pen { Pen }
+import ./pen { Pen, write }
 import ./sheet { Grid, Vector, cell_center }
+
+// A pencil mark is a square tag in its cell's top right corner. These are measured in cells.
+const tag_side = 0.36
+const tag_offset = Vector { x: 0.31, y: -0.31 }
+const graphite = "#3b3b40"
+
+pub fn draw_pencil_marks(pen: Pen, game: Game) {
+  grid = Grid(game.tray)
+  side = tag_side * grid.cell_size
+  for cell, pole in game.marks {
+    center = grid.spot(cell_center(cell) + tag_offset)
+    pen.begin_path()
+    pen.rect(center.x - side / 2.0, center.y - side / 2.0, side, side)
+    pen.fill_style = "#fff6b8"
+    pen.fill()
+    pen.line_width = 1
+    pen.stroke_style = graphite
+    pen.stroke()
+    write(pen, if pole == :north { "N" } else { "S" }, center, "italic bold {side}px", graphite)
+  }
+}
 
 // Circles the region that differed most at the last tap. It's dashed if blocks have moved since.
 pub fn draw_ring(pen: Pen, game: Game) {

@@ -3,7 +3,7 @@ import browser
 import ../rules/game { Game }
 import ./bench { Carried, landing, tray_station }
 import ./magnets { at_station, draw_block, draw_rack, draw_tray, fill_block }
-import ./marks { draw_ring }
+import ./marks { draw_pencil_marks, draw_ring }
 import ./paper { draw_grid, draw_paper }
 import ./pen { Pen }
 import ./sheet { Grid }
@@ -47,8 +47,8 @@ pub fn Scene.draw_under(self, pen: Pen, game: Game, carried: Carried?) {
 pub fn Scene.draw_over(self, pen: Pen, game: Game, carried: Carried?) {
   draw_ring(pen, game)
   if carried is some(dragged) { draw_landing(pen, game, dragged) }
-  sprite = @sprites[raised(game, carried) else return]
-  draw_sprite(pen, sprite, true, is_raised: true)
+  if raised(game, carried) is some(index) { draw_sprite(pen, @sprites[index], true, is_raised: true) }
+  draw_pencil_marks(pen, game)
 }
 
 fn raised(game: Game, carried: Carried?) -> Int? {

@@ -39,9 +39,15 @@ pub view Help(on.close) {
       "the tray. Filings have no arrows, so reversing every pole gives the same answer. "
       "After a miss, a ring shows where the two patterns differ most."
     </p>
+    <p>
+      <strong>"Pencil marks. "</strong>
+      "Press a cell of the card to mark it N, again for S, and again to clear it. "
+      "Marks cost nothing and are never judged."
+    </p>
     <details>
       <summary>"Keys"</summary>
       <p>"Choose a block by its number on the rack, and move it with the arrows."</p>
+      <p>"To mark a cell, Tab to the card, reach it with the arrows, and press Enter or Space."</p>
       <shortcuts.Sheet commands={listed_shortcuts()}/>
     </details>
   </dialog.Dialog>

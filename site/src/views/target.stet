@@ -1,11 +1,12 @@
 // The card that the player is trying to match.
 import browser
 import ../picture/filings { settle, sprinkle }
-import ../picture/marks { draw_footprint, draw_ring }
+import ../picture/marks { draw_footprint, draw_pencil_marks, draw_ring }
 import ../picture/paper { card_color, draw_filings, draw_grid, draw_paper }
 import ../picture/pen { fresh_pen, pixel_width }
 import ../picture/sheet { Grid }
 import ../play
+import ./card_cells { CardCells }
 
 pub view Target() {
   var pixels = 1
@@ -22,22 +23,24 @@ pub view Target() {
   }
 
   task mark {
-    restart on play.game.tray, play.game.selected, play.knocks, play.carried, @pixels
+    restart on play.game.tray, play.game.marks, play.game.selected, play.knocks, play.carried, @pixels
 
     _ = await Window.next_frame()
     pen = fresh_pen("card-marks", @pixels)
     draw_footprint(pen, play.game, play.carried)
     draw_ring(pen, play.game)
+    draw_pencil_marks(pen, play.game)
   }
 
   <div
     class="layers target"
-    role="img"
+    role="group"
     aria-label="The card"
     on.mount={ResizeObserver(_ => @pixels = pixel_width(element)).observe(element)}
   >
     <canvas id="card"></canvas>
     <canvas id="card-marks"></canvas>
+    <CardCells/>
     if play.game.is_won { <div class="stamp">"Matched"</div> }
   </div>
 }

@@ -19,7 +19,7 @@ pub view Workbench() {
   var last_frame = 0.0
 
   task animate {
-    restart on play.game.tray, play.game.selected, play.knocks, play.carried, @pixels
+    restart on play.game.tray, play.game.marks, play.game.selected, play.knocks, play.carried, @pixels
 
     goal = Scene(play.game, play.carried)
     loop {
@@ -35,6 +35,8 @@ pub view Workbench() {
 
   <div
     class="layers bench"
+    id="bench"
+    tabindex="-1"
     role="img"
     aria-label="Your paper, with the tray beneath it"
     on.mount={ResizeObserver(_ => @pixels = pixel_width(element)).observe(element)}

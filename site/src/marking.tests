@@ -1,0 +1,83 @@
+import test_tabs { css }
+import ./player { blocks, color, figures, is_dimmed, letter_on_a1, marks, open, press, standing }
+
+with test_tabs
+
+test "a mark shows on card and paper, over a block, and clear of its cell's middle" {
+  set_time_limit(120s)
+  tab = open("/?card=2")
+  press(tab, "1 down escape")
+  for (label, letter) in [("no mark", "N"), ("marked north", "S"), ("marked south", "")] {
+    tab.click("A1, {label}")
+    for canvas in ["#card-marks", "#hand"] {
+      expect letter_on_a1(tab, canvas) == letter and color(tab, canvas, 190, 110).a == 0
+    }
+  }
+}
+
+// The twelfth card's cells are 76.8 across, and start at (69.6, 48).
+test "a press marks the cell that's drawn under it, and one outside the cells marks none" {
+  set_time_limit(120s)
+  tab = open("/?card=12")
+  tab.resize(each(1280, 390), 800)
+  scale = tab.bounding_box(css(".target")).width / 600.0
+  for (x, y) in [(74, 52), (304, 359), (526, 428), (64, 200), (300, 438)] {
+    tab.point_at(css(".target"), F64(x) * scale, F64(y) * scale)
+    tab.pointer_down()
+    tab.pointer_up()
+  }
+
+  expect marks(tab) == ["A1, marked north", "D5, marked north", "F5, marked north"]
+}
+
+test "the arrows stay with the card while it has the focus, until a block's number is pressed" {
+  set_time_limit(120s)
+  tab = open("/?card=2")
+  press(tab, "1 down tab tab tab tab up left down right space")
+  expect marks(tab) == ["B2, marked north"] and blocks(tab)[0] == "bar, north at A1, south at C1"
+  press(tab, "1 down shift+tab enter")
+  expect marks(tab) == ["B2, marked south"] and blocks(tab)[0] == "bar, north at A2, south at C2"
+}
+
+test "marking with the pointer leaves the arrows with the chosen block" {
+  tab = open("/?card=2")
+  press(tab, "1 down")
+  tab.click("C3, no mark")
+  press(tab, "down")
+  expect blocks(tab)[0] == "bar, north at A2, south at C2"
+}
+
+test "marks alone are saved, reversed and undone, and make a card in progress" {
+  set_time_limit(120s)
+  tab = open("/?card=2")
+  for label in ["A1, no mark", "B1, no mark"] { tab.click(label) }
+  press(tab, "ctrl+z shift+s")
+  tab.visit("/?card=1")
+  expect marks(tab).is_empty() and standing(tab, 2) == ["In progress, 0 taps"]
+  tab.visit("/?card=2")
+  expect marks(tab) == ["A1, marked south"]
+}
+
+// The page stored the second card's miss like this before there were hints or marks.
+const old_tray = `{"columns":3,"rows":3,"pieces":[`
+  + `{"block":{"shape":"bar","cells":[{"x":0,"y":0},{"x":1,"y":0},{"x":2,"y":0}],`
+  + `"north":{"x":0,"y":0},"south":{"x":2,"y":0}},"place":"in_tray"},`
+  + `{"block":{"shape":"bar","cells":[{"x":0,"y":2},{"x":1,"y":2},{"x":2,"y":2}],`
+  + `"north":{"x":0,"y":2},"south":{"x":2,"y":2}},"place":"in_tray"}]}`
+
+test "an old game and score still load, and marks leave that game's figure current" {
+  set_time_limit(120s)
+  tab = open("/?card=1")
+  tab.store(:local, "game/2", `{"tray":` + old_tray + `,"tapped":` + old_tray + `,"taps":1}`)
+  tab.store(:local, "scores", `{"fewest_taps":{"1":1}}`)
+  tab.reload()
+  expect figures(tab) == ["Best: 1 tap", "0 taps", "No tap yet"]
+  tab.visit("/?card=2")
+  expect blocks(tab) == ["bar, north at A1, south at C1", "bar, north at A3, south at C3"]
+  for label in ["B2, no mark", "B2, marked north", "B2, marked south"] {
+    tab.click(label)
+    expect figures(tab) == ["1 tap", "19.9° off"] and not is_dimmed(tab)
+  }
+
+  expect marks(tab).is_empty()
+}
