@@ -2,6 +2,7 @@
 import extra/undo { History }
 import ./block { Block, Cell, is_same_magnet }
 import ./card { Card }
+import ./hint { next_hint }
 import ./pattern { Verdict, judge }
 import ./pencil { Marks }
 import ./poles { has_same_poles }
@@ -39,6 +40,7 @@ pub type Game {
   pub readonly settled: Settling? = none,
   // How many arrangements have been tried. The count stops when the card is won.
   pub readonly taps: Int = 0,
+  pub readonly hints: Int = 0,
   pub readonly is_won: Bool = false,
   history: History<Snapshot>,
 }
@@ -51,12 +53,15 @@ pub type Game {
   claim every method except [tap] {
     @settled == old @settled and @taps == old @taps and @is_won == old @is_won
   }
+  // No move takes back a hint's count.
+  claim every method except [hint] { @hints == old @hints }
   claim every method { @card == old @card }
   claim every method except [mark, reverse_every_pole, undo] { identical(@marks, old @marks) }
 
 pub fn Game.new(take card: Card) -> Game {
   claim result.card == card and result.tray == card.starting_tray()
   claim result.settled is none and result.taps == 0 and not result.is_won
+  claim result.hints == 0 and result.marks.is_empty()
 
   Game { tray: card.starting_tray(), card, history: History<Snapshot>.new() }
 }
@@ -68,9 +73,10 @@ pub fn Game.resumed(
   take marks: Marks,
   tapped: Tray?,
   taps: Int,
+  hints: Int,
 ) -> Game {
   settled = tapped.map(then => Settling { tray: then, verdict: judge(card.answer, then) })
-  Game { card, tray, marks, settled, taps, history: History<Snapshot>.new() }
+  Game { card, tray, marks, settled, taps, hints, history: History<Snapshot>.new() }
 }
 
 pub fn Game.selected_piece(self) -> Piece? { @tray.pieces[try @selected] }
@@ -100,7 +106,7 @@ pub spec fn Game.has_changed(self) -> Bool {
 
 // This is none unless the card is in progress.
 pub fn Game.taps_so_far(self) -> Int? {
-  has_begun = @taps > 0 or not @tray.laid().is_empty() or not @marks.is_empty()
+  has_begun = @taps > 0 or @hints > 0 or not @tray.laid().is_empty() or not @marks.is_empty()
   if has_begun and not @is_won { @taps } else { none }
 }
 
@@ -253,6 +259,18 @@ pub fn Game.nudge(edit self, right: Int, down: Int) {
   } else {
     @lay_or_hold(index, @tray.within_walls(piece.block.shifted(right, down)))
   }
+}
+
+// Lays one block of a solution and returns it, unless the card is won or a tap would win it.
+pub fn Game.hint(edit self) -> Block? {
+  if @is_won or judge(@card.answer, @tray) is :matched(_) { return none }
+  next = next_hint(@card.answer, @tray, @marks)
+  before = @snapshot()
+  @tray.force_in(next.index, next.block)
+  @end_step(before)
+  @selected = next.index
+  @hints += 1
+  next.block
 }
 
 pub fn Game.mark(edit self, cell: Cell) {

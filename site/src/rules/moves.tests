@@ -30,6 +30,7 @@ pub type Move =
   | undo
   | tap
   | mark(u8)
+  | hint
 
 pub fn make(edit game: Game, move: Move) {
   match move {
@@ -42,6 +43,7 @@ pub fn make(edit game: Game, move: Move) {
     :empty => game.empty_tray()
     :undo => game.undo()
     :tap => game.tap()
+    :hint => _ = game.hint()
     :mark(choice) => game.mark(game.tray.cells()[Int(choice) % game.tray.cells().size])
   }
 }

@@ -9,7 +9,7 @@ import ./poles
 import ./tray { Piece, Tray }
 
 // `tapped` is the tray as it was at the last tap. The figure, the ring and the clue follow from it.
-pub data SavedGame { tray: Tray, tapped: Tray?, taps: Int, marks: Marks = Map() }
+pub data SavedGame { tray: Tray, tapped: Tray?, taps: Int, hints: Int = 0, marks: Marks = Map() }
 SavedGame is Json { is_saved = true }
 
 pub fn SavedGame.new(game: Game) -> SavedGame {
@@ -17,6 +17,7 @@ pub fn SavedGame.new(game: Game) -> SavedGame {
     tray: game.tray.put_away(),
     tapped: game.settled?.tray.put_away(),
     taps: game.taps,
+    hints: game.hints,
     marks: game.marks,
   }
 }
@@ -26,11 +27,11 @@ pub fn resume(take card: Card, saved: SavedGame?) -> Game {
   // Whatever was stored, the player gets just this card's blocks, with none held or chosen.
   claim result.card == card and is_tray_of(card, result.tray)
   claim if result.settled is some(settled) { is_tray_of(card, settled.tray) }
-  claim result.selected is none and result.taps >= 0 and not result.is_won
+  claim result.selected is none and result.taps >= 0 and result.hints >= 0 and not result.is_won
   claim every cell, _ in result.marks { result.tray.has_cell(cell) }
 
   if saved is some(found) and found.is_possible(card) {
-    Game.resumed(card, found.tray, found.marks, found.tapped, found.taps)
+    Game.resumed(card, found.tray, found.marks, found.tapped, found.taps, found.hints)
   } else {
     Game(card)
   }
@@ -49,6 +50,7 @@ spec fn is_tray_of(card: Card, tray: Tray) -> Bool {
 fn SavedGame.is_possible(self, card: Card) -> Bool {
   if not belongs_to(card, @tray) { return false }
   if not @marks.all((cell, _) => @tray.has_cell(cell)) { return false }
+  if not 0 <= @hints <= u32.max_value() { return false }
   tapped = @tapped else return @taps == 0
 
   // A tap on any block was counted. Nobody taps billions of times, and such a count could overflow.
@@ -107,6 +109,7 @@ pub proof fn coming_back_changes_nothing(game: Game) {
 
 spec fn is_kept(game: Game, back: Game) -> Bool {
   back.taps == game.taps
+    and back.hints == game.hints
     and back.marks == game.marks
     and back.has_changed() == game.has_changed()
     and back.settled?.verdict == game.settled?.verdict

@@ -6,6 +6,7 @@ fn read_back(card: Card, text: Str) -> Game { resume(card, json.try_decode<Saved
 fn is_fresh(game: Game) -> Bool {
   game.tray == game.card.starting_tray()
     and game.taps == 0
+    and game.hints == 0
     and game.settled is none
     and game.marks.is_empty()
 }
@@ -26,7 +27,7 @@ test "any unwon game comes back as it was left, and its next tap counts alike" (
 
     var back = read_back(game.card, json.encode(SavedGame(game)))
     expect back.tray.laid() == game.tray.laid() and back.taps == game.taps
-    expect back.marks == game.marks
+    expect back.marks == game.marks and back.hints == game.hints
     expect back.settled?.tray.laid() == game.settled?.tray.laid()
     expect back.settled?.verdict == game.settled?.verdict and back.verdict() == game.verdict()
     expect back.held() is none and back.selected is none and not back.can_undo()
@@ -61,6 +62,8 @@ test "a saved game whose text has been altered opens afresh" {
     (`"columns":3`, `"columns":4`),
     (`"in_tray"`, `"in_hand"`),
     (`"tapped"`, `"other"`),
+    (`"hints":0`, `"hints":-1`),
+    (`"hints":0`, `"hints":9223372036854775807`),
     (`"taps":1`, `"taps":0`),
     (`"taps":1`, `"taps":-1`),
     (`"taps":1`, `"taps":9223372036854775807`),

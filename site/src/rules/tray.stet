@@ -114,6 +114,16 @@ pub fn Tray.lay(edit self, index: Int, block: Block) -> Bool {
   true
 }
 
+// Lays the piece at `index` as `block`. Any other that's in its way, or held, goes to the rack.
+pub fn Tray.force_in(edit self, index: Int, block: Block) {
+  for other in 0..@pieces.size {
+    piece = @pieces[other]
+    if piece.place == :in_hand or piece.block.overlaps(block) { @put_on_rack(other, piece.block) }
+  }
+
+  if not @lay(index, block) { panic("the block crosses the tray's wall") }
+}
+
 pub fn Tray.hold(edit self, index: Int, block: Block) {
   @pieces[index] = Piece { block, place: :in_hand }
 }
@@ -218,7 +228,7 @@ fn Tray.has_blocks_of(self, other: Tray) -> Bool {
   other.pieces.all(piece => piece.place != :in_tray or @has_block(piece.block))
 }
 
-fn Tray.has_block(self, block: Block) -> Bool {
+pub fn Tray.has_block(self, block: Block) -> Bool {
   @pieces.any(piece => piece.place == :in_tray and piece.block.looks_like(block))
 }
 
