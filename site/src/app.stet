@@ -11,7 +11,7 @@ import ./views/notes { Notes }
 import ./views/target { Target }
 import ./views/toolbar { BlockList, Toolbar }
 import ./views/workbench { Workbench }
-import ./words { describe_card }
+import ./words { describe_card, describe_score }
 
 view Page() {
   var listener = shortcuts.Listener()
@@ -59,8 +59,8 @@ view Table() {
     <section class="card-side">
       <h2>
         "{play.game.card.title} "
-        if play.scores.best(play.game.card.id) is some(taps) {
-          <small id="best">"Best: {taps.with_noun("tap", "taps")}"</small>
+        if play.scores.best(play.game.card.id) is some(best) {
+          <small id="best">"Best: {describe_score(best)}"</small>
           " "
         }
         <small>{describe_card(play.game.card.id)}</small>
@@ -68,7 +68,7 @@ view Table() {
       <Target/>
     </section>
     <section class="bench-side">
-      <h2>"Your paper " <small id="taps">{play.game.taps.with_noun("tap", "taps")}</small></h2>
+      <h2>"Your paper " <small id="taps">{describe_score(play.game.score())}</small></h2>
       <Workbench/>
       <BlockList/>
       <Toolbar/>

@@ -7,7 +7,7 @@ import ./grip { Grip }
 import ./picture/sheet { Vector }
 import ./rules/card { CardId, TraySize }
 import ./rules/course { lessons }
-import ./rules/scores { Scores }
+import ./rules/scores { Score, Scores }
 import ./shelf
 import ./sound
 
@@ -83,7 +83,7 @@ pub fn run(command: Command) {
   if is_move and not was_won { shelf.save(@game) }
   if @game.tray.laid() != before.laid() { sound.clack() }
   if command == :tap { knock() }
-  if @game.is_won and not was_won { celebrate(@game.card.id, @game.taps) }
+  if @game.is_won and not was_won { celebrate(@game.card.id, @game.score()) }
 }
 
 fn knock() {
@@ -91,8 +91,8 @@ fn knock() {
   sound.knock()
 }
 
-fn celebrate(id: CardId, taps: Int) {
-  @saved_scores.change(it => it.record(id, taps))
+fn celebrate(id: CardId, score: Score) {
+  @saved_scores.change(it => it.record(id, score))
   sound.chime()
 }
 

@@ -5,11 +5,17 @@ import ./rules/clue { Clue, nearest_clue }
 import ./rules/course { lessons }
 import ./rules/game { Game }
 import ./rules/poles { Pole }
+import ./rules/scores { Score }
 import ./rules/tray { Piece, Tray }
 
 pub table describe_card(id: CardId) -> Text {
   :lesson(number) => "Card {number} of {lessons.size}"
   :dealt(size, _) => "A {size.name} card"
+}
+
+pub fn describe_score(score: Score) -> Text {
+  taps = score.taps.with_noun("tap", "taps")
+  if score.hints == 0 { taps } else { "{taps}, {score.hints.with_noun("hint", "hints")}" }
 }
 
 pub fn describe_piece(piece: Piece) -> Text {

@@ -6,6 +6,7 @@ import ./hint { next_hint }
 import ./pattern { Verdict, judge }
 import ./pencil { Marks }
 import ./poles { has_same_poles }
+import ./scores { Score }
 import ./tray { Piece, Tray, is_same_answer, is_same_packing }
 
 pub type Twist = turn | flip | swap_poles
@@ -104,10 +105,12 @@ pub spec fn Game.has_changed(self) -> Bool {
   not (@settled is some(settled) and is_same_answer(settled.tray, @tray))
 }
 
+pub fn Game.score(self) -> Score { Score { taps: @taps, hints: @hints } }
+
 // This is none unless the card is in progress.
-pub fn Game.taps_so_far(self) -> Int? {
+pub fn Game.score_so_far(self) -> Score? {
   has_begun = @taps > 0 or @hints > 0 or not @tray.laid().is_empty() or not @marks.is_empty()
-  if has_begun and not @is_won { @taps } else { none }
+  if has_begun and not @is_won { @score() } else { none }
 }
 
 // From a tap until the player next reaches for a block.

@@ -36,15 +36,15 @@ test "a card is in progress while it has a laid block or a counted tap, until it
   game.select(0)
   game.twist(:turn)
   game.tap()
-  expect game.taps_so_far() is none
+  expect game.score_so_far() is none
 
   game = two_bars()
-  expect game.taps_so_far() == 0
+  expect game.score_so_far() == Score { taps: 0 }
   game.tap()
   game.empty_tray()
-  expect game.taps_so_far() == 1
+  expect game.score_so_far() == Score { taps: 1 }
   for move in [Move.undo, :select(0), :twist(:swap_poles), :tap] { make(edit game, move) }
-  expect game.is_won and game.taps_so_far() is none
+  expect game.is_won and game.score_so_far() is none
 }
 
 type Detour =

@@ -10,7 +10,7 @@ test "a mark goes N, S and away, and a card is in progress while it's there" {
   for expected in [some(Pole.north), some(:south), none] {
     game.mark(b2)
     expect game.marks.get(b2) == expected
-    expect (game.taps_so_far() is none) == (expected is none)
+    expect (game.score_so_far() is none) == (expected is none)
   }
 }
 

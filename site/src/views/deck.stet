@@ -7,6 +7,7 @@ import ../rules/card { Card, CardId, LessonNumber, TraySize }
 import ../rules/course { lessons }
 import ../rules/saved_game { SavedGame, resume }
 import ../shelf
+import ../words { describe_score }
 import ./miniature { Miniature }
 
 pub view Deck(on.close) {
@@ -56,21 +57,21 @@ view Standing(id: CardId) {
   live saved = storage.slot<SavedGame?>(shelf.key_for(id), none)
 
   // The game on the table counts even if the browser couldn't save it.
-  live taps_so_far = if play.game.card.id == id and not play.game.is_won {
-    play.game.taps_so_far()
+  live score_so_far = if play.game.card.id == id and not play.game.is_won {
+    play.game.score_so_far()
   } else if @saved.value is some(found) {
-    resume(Card(id), found).taps_so_far()
+    resume(Card(id), found).score_so_far()
   } else {
     none
   }
 
-  if play.scores.best(id) is some(taps) {
-    <small class="matched">"Matched in {taps.with_noun("tap", "taps")}"</small>
-  } else if @taps_so_far is none {
+  if play.scores.best(id) is some(score) {
+    <small class="matched">"Matched in {describe_score(score)}"</small>
+  } else if @score_so_far is none {
     <small>"Not matched yet"</small>
   }
 
-  if @taps_so_far is some(taps) {
-    <small class="in-progress">"In progress, {taps.with_noun("tap", "taps")}"</small>
+  if @score_so_far is some(score) {
+    <small class="in-progress">"In progress, {describe_score(score)}"</small>
   }
 }
