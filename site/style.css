@@ -207,7 +207,7 @@ main h2 small {
 .toolbar button {
   flex: auto;
   min-height: 2.75rem;
-  padding-inline: 0.65rem;
+  padding-inline: 0.5rem;
 }
 
 button:not(.primary, .ghost, .plain) {
@@ -272,7 +272,7 @@ dialog h2 { font: bold 1.35rem var(--font-heading) }
 .examples figcaption { color: var(--faint) }
 .examples strong { color: var(--chalk) }
 
-@container (width < 32.5rem) {
+@container (width < 36rem) {
   .toolbar { gap: 0.3rem }
 
   .toolbar button {

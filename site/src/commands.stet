@@ -1,6 +1,6 @@
 // What the buttons, keys and pointer can ask for, and when each of them applies.
 import widgets/shortcuts
-import ./rules/block { Cell }
+import ./rules/block { Block, Cell }
 import ./rules/game { Game, Twist }
 
 pub table Direction | x: Int | y: Int {
@@ -23,6 +23,10 @@ pub type Command =
   | empty_tray
   | undo
   | tap
+  | hint
+
+// What the message has to say about the last command.
+pub type Outcome = done | no_room | hinted(Block) | nothing_to_mend
 
 pub type Shortcut = shortcuts.Command<Command>
 
@@ -33,6 +37,7 @@ pub fn listed_shortcuts() -> List<Shortcut> {
     Shortcut { id: :twist(:flip), label: "Flip over", keys: "f" },
     Shortcut { id: :twist(:swap_poles), label: "Swap poles", keys: "s" },
     Shortcut { id: :tap, label: "Tap the paper", keys: "t" },
+    Shortcut { id: :hint, label: "Hint", keys: "h" },
     Shortcut { id: :take_out, label: "Put back on the rack", keys: "backspace" },
     Shortcut { id: :let_go, label: "Let go", keys: "escape" },
     Shortcut { id: :undo, label: "Undo", keys: "mod+z" },
@@ -48,6 +53,7 @@ pub fn applies(command: Command, game: Game) -> Bool {
     :reverse_every_pole => not game.tray.laid().is_empty() or not game.marks.is_empty()
     :empty_tray => not game.tray.laid().is_empty()
     :undo => game.can_undo()
+    :hint => not game.is_won
   }
 }
 
@@ -63,14 +69,13 @@ pub fn shortcuts_for(game: Game) -> List<Shortcut> {
   (listed_shortcuts() + numbers + arrows).filter(shortcut => applies(shortcut.id, game))
 }
 
-// Returns false if there was no room to lay a block.
-pub fn carry_out(command: Command, edit game: Game) -> Bool {
+pub fn carry_out(command: Command, edit game: Game) -> Outcome {
   match command {
     :choose(index) => game.select(index)
     :let_go => game.select(none)
     :twist(twist) => game.twist(twist)
     :nudge(direction) => game.nudge(direction.x, direction.y)
-    :drop(twists, some(corner)) => return game.lay_at(corner, twists)
+    :drop(twists, some(corner)) => if not game.lay_at(corner, twists) { return :no_room }
     :drop(twists, none) => game.take_out(twists)
     :take_out => game.take_out()
     :mark(cell) => game.mark(cell)
@@ -78,7 +83,8 @@ pub fn carry_out(command: Command, edit game: Game) -> Bool {
     :empty_tray => game.empty_tray()
     :undo => game.undo()
     :tap => game.tap()
+    :hint => return if game.hint() is some(block) { :hinted(block) } else { :nothing_to_mend }
   }
 
-  true
+  :done
 }

@@ -2,7 +2,7 @@
 import browser
 import router
 import storage
-import ./commands { Command, carry_out }
+import ./commands { Command, Outcome, carry_out }
 import ./grip { Grip }
 import ./picture/sheet { Vector }
 import ./rules/card { CardId, TraySize }
@@ -18,7 +18,7 @@ pub live scores = @saved_scores.value
 
 pub var game = shelf.load(card_in_address())
 pub var round = 0
-pub var was_refused = false
+pub var outcome = Outcome.done
 var press: Grip? = none
 
 // Every tap shakes the filings, even one that the game doesn't count.
@@ -49,7 +49,7 @@ task follow_waking {
 fn start(id: CardId) {
   @game = shelf.load(id)
   @round += 1
-  @was_refused = false
+  @outcome = :done
   @press = none
 }
 
@@ -78,7 +78,7 @@ pub fn run(command: Command) {
   was_won = @game.is_won
   before = copy @game.tray
   marks_before = copy @game.marks
-  @was_refused = not carry_out(command, edit @game)
+  @outcome = carry_out(command, edit @game)
   is_move = command == :tap or @game.tray != before or @game.marks != marks_before
   if is_move and not was_won { shelf.save(@game) }
   if @game.tray.laid() != before.laid() { sound.clack() }

@@ -1,4 +1,5 @@
 // What the page says about a game.
+import ./commands { Outcome }
 import ./rules/block { Cell }
 import ./rules/card { CardId }
 import ./rules/clue { Clue, nearest_clue }
@@ -33,19 +34,24 @@ pub fn describe_mark(cell: Cell, mark: Pole?) -> Text {
 
 pub fn degrees(tenths: Int) -> Text { "{tenths / 10}.{tenths % 10}°" }
 
-pub fn report(game: Game, was_refused: Bool) -> Text {
+pub fn report(game: Game, outcome: Outcome) -> Text {
   // A miss is explained by the clue for its ring, and for the blocks that are now in the tray.
   spec is_about_the_tap =
-    not was_refused and game.held() is none and not game.tray.laid().is_empty()
+    outcome != :no_room and game.held() is none and not game.tray.laid().is_empty()
   claim if is_about_the_tap and game.verdict() is some(:missed(_, ring)) {
     nearest_clue(game.card.answer, game.tray, ring) is some(clue)
       and result.ends_with(explain(clue))
   }
 
-  if was_refused {
-    return "There's no room for it there. Blocks can't share a cell or cross the tray's wall."
+  match outcome {
+    :no_room => "There's no room for it there. Blocks can't share a cell or cross the tray's wall."
+    :hinted(block) => "Hint: {describe_piece(Piece { block, place: :in_tray })}. {describe_tray(game)}"
+    :nothing_to_mend if game.verdict() is none => "Nothing to mend. Tap the paper."
+    else => describe_tray(game)
   }
+}
 
+fn describe_tray(game: Game) -> Text {
   if game.held() is not none or game.tray.laid().is_empty() { return guidance(game) }
   match game.verdict() {
     some(:matched(_)) => "The filings match! {describe_win(game.card.answer, game.tray)}"

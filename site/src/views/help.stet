@@ -40,6 +40,12 @@ pub view Help(on.close) {
       "After a miss, a ring shows where the two patterns differ most."
     </p>
     <p>
+      <strong>"Hints. "</strong>
+      "Hint, or H, lays one block of a solution, and sends any in its way to the rack. "
+      "It keeps as many of your blocks as it can, and then follows your pencil marks. "
+      "A hint counts even if you undo it. Your best win has the fewest hints, and then the fewest taps."
+    </p>
+    <p>
       <strong>"Pencil marks. "</strong>
       "Press a cell of the card to mark it N, again for S, and again to clear it. "
       "Marks cost nothing and are never judged."

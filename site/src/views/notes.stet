@@ -7,7 +7,7 @@ import ../words { degrees, report }
 pub view Notes() {
   <section class="notes" class.won={play.game.verdict() is some(:matched(_))}>
     <Gauge/>
-    <p id="status" role="status">{report(play.game, play.was_refused)}</p>
+    <p id="status" role="status">{report(play.game, play.outcome)}</p>
     if play.game.is_won { <Onward/> } else { <p class="tip">{play.game.card.tip}</p> }
   </section>
 }

@@ -17,6 +17,7 @@ pub view Toolbar() {
     </Tool>
     <Tool command={:undo} label="Undo"><Icon name={icons.undo_2}/></Tool>
     <Tool command={:empty_tray} label="Empty the tray"><Icon name={icons.eraser}/></Tool>
+    <Tool command={:hint} label="Hint" letter="H"><Icon name={icons.lightbulb}/>"Hint"</Tool>
     <button
       class.primary={not play.game.is_won}
       data-tip="Settle the filings"
