@@ -1,5 +1,5 @@
 import test_tabs { css, wait }
-import ./player { blocks, click_at, color, drag, is_iron, is_red, open, press, status }
+import ./player { blocks, click_at, color, drag, figures, is_iron, is_red, open, press, status }
 
 with test_tabs
 
@@ -137,4 +137,22 @@ test "a tap shows the filings, and reaching for a block shows the tray again" {
   press(tab, "1")
   wait(500ms)
   expect tab.count(css("#filings.faint")) == 1 and is_red(color(tab, "#tray", 140, 120))
+}
+
+// The judge puts an empty tray's ring on A1, where it would pass through (165, 86).
+test "a tap on an empty tray shows no field, with no needle or ring, until the next tap" {
+  set_time_limit(120s)
+  tab = open("/?card=12")
+  press(tab, "t")
+  for is_reloaded in [false, true] {
+    if is_reloaded { tab.reload() }
+    wait(200ms)
+    expect figures(tab) == ["0 taps", "No field"] and tab.count(css(".needle")) == 0
+    for canvas in ["#card-marks", "#hand"] { expect color(tab, canvas, 165, 86).a == 0 }
+  }
+
+  press(tab, "h")
+  expect figures(tab)[1] == "No field"
+  press(tab, "t")
+  expect figures(tab)[1].ends_with("° off") and tab.count(css(".needle")) == 1
 }

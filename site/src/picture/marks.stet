@@ -33,7 +33,7 @@ pub fn draw_pencil_marks(pen: Pen, game: Game) {
 
 // Circles the region that differed most at the last tap. It's dashed if blocks have moved since.
 pub fn draw_ring(pen: Pen, game: Game) {
-  some(:missed(_, center)) = game.settled?.verdict else return
+  some(:missed(_, center)) = game.reading() else return
   grid = Grid(game.tray)
   radius = grid.cell_size * F64(ring_radius) / F64(units_per_cell)
   pen.save()

@@ -101,6 +101,12 @@ pub fn Game.verdict(self) -> Verdict? {
   settled.verdict
 }
 
+// The last tap's figure and ring, current or not. They mean nothing if the tray was empty.
+pub fn Game.reading(self) -> Verdict? {
+  settled = try @settled
+  if settled.tray.laid().is_empty() { none } else { settled.verdict }
+}
+
 pub spec fn Game.has_changed(self) -> Bool {
   not (@settled is some(settled) and is_same_answer(settled.tray, @tray))
 }

@@ -16,11 +16,11 @@ pub view Notes() {
 fn along_gauge(tenths: Int) -> F64 { (100.0 * (F64(tenths) / 900.0).sqrt()).round_to(1) }
 
 view Gauge() {
-  live tenths = play.game.settled?.verdict.tenths()
+  live tenths = play.game.reading()?.tenths()
 
   <div class="gauge" class.stale={play.game.verdict() is none}>
     <strong id="gap">
-      if @tenths is some(tenths) { "{degrees(tenths)} off" } else { "No tap yet" }
+      if @tenths is some(tenths) { "{degrees(tenths)} off" } else if play.game.settled is none { "No tap yet" } else { "No field" }
     </strong>
     <div class="track" aria-hidden="true">
       <div class="margin" style.width="{along_gauge(margin_degrees * 10)}%"></div>
