@@ -2,13 +2,17 @@
 import browser
 import ../rules/block { column_letter }
 import ./filings { Filing }
-import ./pen { Pen, trace_line, write }
+import ./pen { Pen, trace_line, units_per_pixel, write }
 import ./sheet { Grid, Vector, sheet_height, sheet_width }
 
 pub const card_color = "#f1e5c8"
 
 // A stroke for each filing takes twice as long to paint.
 const filings_per_stroke = 128
+
+// Labels shrink with their sheet, but never below this many of the page's pixels.
+const least_label_pixels = 13.0
+const label_size = 15.0
 const label_inset = 13.0
 
 // Filings heap up where the field is strong, and so look darker there.
@@ -48,14 +52,16 @@ pub fn draw_grid(pen: Pen, grid: Grid) {
 }
 
 fn draw_labels(pen: Pen, grid: Grid) {
+  size = max(label_size, least_label_pixels * units_per_pixel(pen))
+  (font, inset) = ("bold {size}px", max(label_inset, size / 2.0))
   for column in 0..grid.columns {
     x = grid.spot(Vector { x: F64(column) + 0.5 }).x
-    write(pen, column_letter(column), Vector { x, y: label_inset }, "bold 15px", "#3c6f85")
+    write(pen, column_letter(column), Vector { x, y: inset }, font, "#3c6f85")
   }
 
   for row in 0..grid.rows {
     y = grid.spot(Vector { y: F64(row) + 0.5 }).y
-    write(pen, "{row + 1}", Vector { x: label_inset, y }, "bold 15px", "#3c6f85")
+    write(pen, "{row + 1}", Vector { x: inset, y }, font, "#3c6f85")
   }
 }
 

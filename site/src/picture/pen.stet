@@ -27,6 +27,11 @@ pub fn fresh_pen(id: Str, pixels: Int, height: F64 = sheet_height) -> Pen {
   pen
 }
 
+// How many of the sheet's units there are to a pixel of the page.
+pub fn units_per_pixel(pen: Pen) -> F64 {
+  sheet_width * window.device_pixel_ratio / F64(pen.canvas.width)
+}
+
 pub fn write(pen: Pen, text: Str, center: Vector, font: Str, color: Str) {
   pen.font = "{font} {serif}"
   pen.fill_style = color

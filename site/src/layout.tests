@@ -1,0 +1,25 @@
+import test_tabs { BrowserTab, css, wait }
+import ./player { open }
+
+with test_tabs
+
+fn open_at(address: Str, size: (Int, Int)) -> BrowserTab {
+  tab = open(address)
+  tab.set_reduced_motion(true)
+  tab.resize(size.0, size.1)
+  wait(200ms)
+  tab
+}
+
+// Column B's letter is centered on x = 185.
+test "on an upright phone, the card's capitals are at least 8 pixels high" {
+  set_time_limit(120s)
+  tab = open_at("/?card=12", (390, 800))
+  middle = 185.0 * tab.bounding_box(css("#card")).width / 600.0
+  inked_rows = List.filled_by(14, y => [-3.0, -2.0, -1.0].any(x => {
+    seen = tab.color_at(css("#card"), middle + x, F64(y))
+    Int(seen.b) > Int(seen.r) + 20
+  }))
+
+  expect inked_rows.count(is_inked => is_inked) >= 8
+}
