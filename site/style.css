@@ -138,6 +138,7 @@ main h2 small {
 }
 
 .target {
+  container-type: inline-size;
   aspect-ratio: 600 / 480;
   border-radius: 6px;
   box-shadow: 0 6px 20px rgb(0 0 0 / 0.35);
@@ -165,24 +166,28 @@ main h2 small {
 .cells button.plain:hover:enabled { background: rgb(60 130 160 / 0.12) }
 .cells button:focus-visible { outline: 3px solid #1c6f96; outline-offset: 0 }
 
+/* It scales with the card, and stays in the border below the cells, where there's never a burst. */
 .stamp {
   position: absolute;
-  right: 4%;
-  bottom: 6%;
-  padding: 0.2em 0.7em;
-  border: 5px double;
-  border-radius: 8px;
+  right: 3cqw;
+  bottom: 0.7cqw;
+  display: flex;
+  align-items: center;
+  height: 6.6cqw;
+  padding-inline: 0.6em;
+  border: 0.7cqw double;
+  border-radius: 1.2cqw;
   background: rgb(245 236 212 / 0.92);
   color: #17724c;
-  font: bold 1.5rem var(--font-heading);
+  font: bold 4.8cqw / 1 var(--font-heading);
   font-variant: small-caps;
   letter-spacing: 0.1em;
-  rotate: -7deg;
+  rotate: -2deg;
   animation: stamp 0.3s 0.8s ease-in backwards;
 }
 
 @keyframes stamp {
-  from { scale: 2.4; opacity: 0 }
+  from { scale: 1.6; opacity: 0 }
 }
 
 #filings { transition: opacity 0.25s }
@@ -297,7 +302,6 @@ dialog h2 { font: bold 1.35rem var(--font-heading) }
   .card-side { display: grid; grid-template-columns: 1fr 70%; gap: 0.5rem }
   .card-side h2 { flex-direction: column; justify-content: start }
   #best { margin-inline: 0 }
-  .stamp { font-size: 1rem }
 
   .notes { padding: 0.6rem 0.8rem; gap: 0.4rem }
   .gauge span { max-width: 5.5rem; line-height: 1.2 }

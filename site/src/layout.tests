@@ -1,7 +1,9 @@
 import test_tabs { BrowserTab, css, wait }
-import ./player { open }
+import ./player { open, press }
 
 with test_tabs
+
+const sizes = [(844, 390), (390, 800), (1280, 800)]
 
 fn open_at(address: Str, size: (Int, Int)) -> BrowserTab {
   tab = open(address)
@@ -22,4 +24,13 @@ test "on an upright phone, the card's capitals are at least 8 pixels high" {
   }))
 
   expect inked_rows.count(is_inked => is_inked) >= 8
+}
+
+test "the stamp is on the card, and covers none of its cells" {
+  set_time_limit(120s)
+  tab = open_at("/?card=12", each(sizes))
+  press(tab, "h h h h h h h t")
+  stamp = tab.bounding_box(css(".stamp"))
+  expect stamp.overlaps(tab.bounding_box(css(".target")))
+  expect not stamp.overlaps(tab.bounding_box(css(".cells")))
 }
