@@ -164,7 +164,7 @@ main h2 small {
 }
 
 .cells button.plain:hover:enabled { background: rgb(60 130 160 / 0.12) }
-.cells button:focus-visible { outline: 3px solid #1c6f96; outline-offset: 0 }
+.cells button:focus-visible { outline: 2px solid #1c6f96; outline-offset: 0 }
 
 /* It scales with the card, and stays in the border below the cells, where there's never a burst. */
 .stamp {
@@ -277,33 +277,75 @@ dialog h2 { font: bold 1.35rem var(--font-heading) }
 .examples figcaption { color: var(--faint) }
 .examples strong { color: var(--chalk) }
 
-@container (width < 36rem) {
-  .toolbar { gap: 0.3rem }
+@container (width < 37.5rem) {
+  .toolbar { flex-wrap: nowrap; gap: 0.3rem }
 
   .toolbar button {
     flex-direction: column;
     gap: 0.1rem;
     padding: 0.2rem 0.4rem;
     font-size: 0.75rem;
+    white-space: normal;
   }
 }
 
-/* On a phone the card is smaller, so that it stays in sight above the bench. */
-@media (width < 42rem) {
+/* A phone, held either way. */
+@media (width < 42rem), (height < 34rem) {
   .desk { padding-inline: 0.75rem }
   .desk > header { min-height: 3rem; gap: 0 }
   .desk > header button { padding-inline: 0.4rem; white-space: nowrap }
   h1 { font-size: 1.05rem }
   h1 svg { display: none }
-
-  main { grid-template: "card" "bench" "notes" / minmax(0, 1fr); gap: 0.5rem }
   main h2 { margin-bottom: 0.15rem; font-size: 1rem }
 
+  .notes { padding: 0.6rem 0.8rem; gap: 0.4rem }
+  .notes .row { --gap: 0.4rem }
+  .notes .tip { order: 1 }
+  .gauge { flex-wrap: wrap; row-gap: 0.4rem }
+  .gauge span { flex-basis: 100%; line-height: 1.2 }
+  #status { font-size: 0.9rem }
+}
+
+/* Upright, the card is smaller, so that it stays in sight above the bench. */
+@media (width < 42rem) and ((height >= 34rem) or (width < 35rem)) {
+  main { position: relative; grid-template: "card" "bench" "notes" / minmax(0, 1fr); gap: 0.5rem }
+
   .card-side { display: grid; grid-template-columns: 1fr 70%; gap: 0.5rem }
-  .card-side h2 { flex-direction: column; justify-content: start }
+  .card-side h2 { flex-direction: column; justify-content: start; line-height: 1.2 }
   #best { margin-inline: 0 }
 
-  .notes { padding: 0.6rem 0.8rem; gap: 0.4rem }
-  .gauge span { max-width: 5.5rem; line-height: 1.2 }
-  #status { font-size: 0.9rem }
+  /* The gauge goes beside the card, and the bench gives way a little, to leave the message room. */
+  .card-side h2 { margin-bottom: 5.5rem }
+  .gauge { position: absolute; grid-area: card; bottom: 0; left: 0; width: calc(30% - 0.75rem) }
+  .gauge strong { min-width: 100%; font-size: 1.1rem; white-space: nowrap }
+  .bench { max-width: max(20rem, 100svh - 29rem); margin-inline: auto }
+}
+
+/* Sideways, the sheets take the window's height, and the header and notes go beside them. */
+@media (height < 34rem) and (width >= 35rem) {
+  .desk {
+    --sheet: clamp(10rem, 100svh - 5.5rem, (100vw - 14.5rem) / 2);
+    display: grid;
+    grid-template:
+      "card bench header" auto
+      "card bench notes" minmax(0, 1fr) / var(--sheet) var(--sheet) minmax(0, 22rem);
+    justify-content: center;
+    column-gap: 0.5rem;
+    height: 100svh;
+    max-width: none;
+    padding: 0.35rem 0.5rem;
+  }
+
+  .desk > header { grid-area: header; flex-wrap: wrap; justify-content: space-between }
+  h1 { flex-basis: 100%; font-size: 1rem; line-height: 1.5rem }
+
+  main { display: contents }
+  main h2 small { font-size: 0.75rem }
+
+  /* The buttons run under the card too, which is shorter than the bench. */
+  .toolbar { margin: 0.35rem 0 0 calc(-1 * var(--sheet) - 0.5rem) }
+
+  .notes { overflow-y: auto }
+  .notes .tip { font-size: 0.8rem; line-height: 1.3 }
+  #status { line-height: 1.3 }
 }

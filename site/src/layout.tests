@@ -34,3 +34,29 @@ test "the stamp is on the card, and covers none of its cells" {
   expect stamp.overlaps(tab.bounding_box(css(".target")))
   expect not stamp.overlaps(tab.bounding_box(css(".cells")))
 }
+
+fn expect_all_in_view(tab: BrowserTab, size: (Int, Int)) {
+  expect not tab.overflows_horizontally(css("html"))
+  parts = tab.bounding_boxes(
+    css("h1, h2, .target, .bench, .gauge, #status, header button, .toolbar button, .notes button")
+  )
+  expect parts.size >= 17
+  for index, part in parts {
+    expect part.x >= 0.0 and part.x + part.width <= F64(size.0)
+    expect part.y >= 0.0 and part.y + part.height <= F64(size.1)
+    expect not parts[..index].any(other => other.overlaps(part))
+  }
+}
+
+// The third message is the longest kind, since it has both a hint and a clue.
+test "the whole game is in view without scrolling, from the first tap to the win" {
+  set_time_limit(120s)
+  size = each(sizes)
+  tab = open_at("/?card=12", size)
+  for keys in ["t", "h t", "ctrl+z h", "h h h h h h", "t"] {
+    press(tab, keys)
+    expect_all_in_view(tab, size)
+  }
+
+  expect tab.is_visible("Next card")
+}
