@@ -45,7 +45,8 @@ pub fn report(game: Game, outcome: Outcome) -> Text {
 
   match outcome {
     :no_room => "There's no room for it there. Blocks can't share a cell or cross the tray's wall."
-    :hinted(block) => "Hint: {describe_piece(Piece { block, place: :in_tray })}. {describe_tray(game)}"
+    :hinted(block) =>
+      "Hint: {describe_piece(Piece { block, place: :in_tray })}. {describe_tray(game)}"
     :nothing_to_mend if game.verdict() is none => "Nothing to mend. Tap the paper."
     else => describe_tray(game)
   }

@@ -47,7 +47,10 @@ pub fn Scene.draw_under(self, pen: Pen, game: Game, carried: Carried?) {
 pub fn Scene.draw_over(self, pen: Pen, game: Game, carried: Carried?) {
   draw_ring(pen, game)
   if carried is some(dragged) { draw_landing(pen, game, dragged) }
-  if raised(game, carried) is some(index) { draw_sprite(pen, @sprites[index], true, is_raised: true) }
+  if raised(game, carried) is some(index) {
+    draw_sprite(pen, @sprites[index], true, is_raised: true)
+  }
+
   draw_pencil_marks(pen, game)
 }
 

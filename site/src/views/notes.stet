@@ -20,7 +20,13 @@ view Gauge() {
 
   <div class="gauge" class.stale={play.game.verdict() is none}>
     <strong id="gap">
-      if @tenths is some(tenths) { "{degrees(tenths)} off" } else if play.game.settled is none { "No tap yet" } else { "No field" }
+      if @tenths is some(tenths) {
+        "{degrees(tenths)} off"
+      } else if play.game.settled is none {
+        "No tap yet"
+      } else {
+        "No field"
+      }
     </strong>
     <div class="track" aria-hidden="true">
       <div class="margin" style.width="{along_gauge(margin_degrees * 10)}%"></div>

@@ -23,7 +23,12 @@ pub view Target() {
   }
 
   task mark {
-    restart on play.game.tray, play.game.marks, play.game.selected, play.knocks, play.carried, @pixels
+    restart on play.game.tray,
+      play.game.marks,
+      play.game.selected,
+      play.knocks,
+      play.carried,
+      @pixels
 
     _ = await Window.next_frame()
     pen = fresh_pen("card-marks", @pixels)

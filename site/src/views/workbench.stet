@@ -19,7 +19,12 @@ pub view Workbench() {
   var last_frame = 0.0
 
   task animate {
-    restart on play.game.tray, play.game.marks, play.game.selected, play.knocks, play.carried, @pixels
+    restart on play.game.tray,
+      play.game.marks,
+      play.game.selected,
+      play.knocks,
+      play.carried,
+      @pixels
 
     goal = Scene(play.game, play.carried)
     loop {
