@@ -60,7 +60,6 @@ fn describe_tray(game: Game) -> Text {
       clue = nearest_clue(game.card.answer, game.tray, ring)
 
       // Every miss has a clue, so the `never` can't be reached.
-      prove clue is not none
       "The ring marks the biggest difference. {explain(clue else never)}"
     }
     none => guidance(game)

@@ -2,12 +2,12 @@
 import extra/undo { History }
 import ./block { Block, Cell, is_same_magnet }
 import ./card { Card }
-import ./hint { next_hint }
+import ./hint { keeps, next_hint }
 import ./pattern { Verdict, judge }
 import ./pencil { Marks }
 import ./poles { has_same_poles }
 import ./scores { Score }
-import ./tray { Piece, Tray, is_same_answer, is_same_packing }
+import ./tray { Piece, Tray, is_forced_in, is_same_answer, is_same_packing }
 
 pub type Twist = turn | flip | swap_poles
 
@@ -272,6 +272,21 @@ pub fn Game.nudge(edit self, right: Int, down: Int) {
 
 // Lays one block of a solution and returns it, unless the card is won or a tap would win it.
 pub fn Game.hint(edit self) -> Block? {
+  claim (result is none) == (old @is_won or judge(@card.answer, old @tray) is :matched(_))
+  claim if result is none { identical(self, old self) } else { @hints == old @hints + 1 }
+
+  // That block ends up chosen. Any other that's in its way, or held, goes to the rack.
+  claim if result is some(block) {
+    @selected is some(index) and is_forced_in(old @tray, @tray, index, block)
+  }
+
+  // It spoils none of the player's work that its solution keeps.
+  claim if result is some(block) and next_hint(@card.answer, old @tray, old @marks) returns chosen {
+    block == chosen.block and @selected == chosen.index and every i, piece in old @tray.pieces {
+      if keeps(chosen.solution, piece) { @tray.pieces[i] == piece }
+    }
+  }
+
   if @is_won or judge(@card.answer, @tray) is :matched(_) { return none }
   next = next_hint(@card.answer, @tray, @marks)
   before = @snapshot()

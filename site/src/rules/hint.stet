@@ -19,15 +19,30 @@ pub fn keeps(solution: Tray, piece: Piece) -> Bool {
 
 // This is for a tray that isn't yet a solution.
 pub fn next_hint(answer: Tray, tray: Tray, marks: Marks) -> Hint {
+  // It's a block of a solution that the tray lacks, and takes a spare piece of the same shape.
+  claim result.is_new_to(tray)
+
   var hints = List<Hint>()
   for solution in solutions(answer) {
+    invariant every hint in hints { hint.is_new_to(tray) }
+
     for block in solution.laid() {
+      invariant every hint in hints { hint.is_new_to(tray) }
+
       if tray.has_block(block) { continue }
       hints.push(Hint { index: spare_piece(tray, solution, block), block, solution })
     }
   }
 
   hints.min_by(hint => hint.rank(tray, marks)) else panic("a tray can't be every solution")
+}
+
+spec fn Hint.is_new_to(self, tray: Tray) -> Bool {
+  @solution.pieces.has(Piece { block: @block, place: :in_tray })
+    and not tray.has_block(@block)
+    and tray.pieces.get(@index) is some(used)
+    and used.block.shape == @block.shape
+    and not keeps(@solution, used)
 }
 
 fn Hint.rank(self, tray: Tray, marks: Marks) -> (Int, Int, Int, Int, Int, Int) {

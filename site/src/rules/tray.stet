@@ -114,8 +114,24 @@ pub fn Tray.lay(edit self, index: Int, block: Block) -> Bool {
   true
 }
 
+pub spec fn is_forced_in(was: Tray, now: Tray, index: Int, block: Block) -> Bool {
+  0 <= index < was.pieces.size
+    and now.pieces.size == was.pieces.size
+    and every i, piece in was.pieces {
+      if i == index {
+        now.pieces[i] == Piece { block, place: :in_tray }
+      } else if piece.place == :in_hand or (any cell in block.cells { piece.covers(cell) }) {
+        now.pieces[i] == Piece { ..piece, place: :on_rack }
+      } else {
+        now.pieces[i] == piece
+      }
+    }
+}
+
 // Lays the piece at `index` as `block`. Any other that's in its way, or held, goes to the rack.
 pub fn Tray.force_in(edit self, index: Int, block: Block) {
+  claim is_forced_in(old self, self, index, block)
+
   for other in 0..@pieces.size {
     piece = @pieces[other]
     if piece.place == :in_hand or piece.block.overlaps(block) { @put_on_rack(other, piece.block) }
