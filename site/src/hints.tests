@@ -149,3 +149,14 @@ test "a saved game with a negative count of hints, or a mark outside the tray, o
     expect blocks(tab) == [racked, racked] and marks(tab).is_empty() and figures(tab)[0] == "0 taps"
   }
 }
+
+test "with two tabs on one card, a mark or a hint is a move, unless there's nothing to mend" {
+  set_time_limit(120s)
+  (first, second) = (open("/?card=2"), open("/?card=2"))
+  press(first, "h h")
+  press(second, "h")
+  second.click("B2, no mark")
+  press(first, "h")
+  first.reload()
+  expect marks(first) == ["B2, marked north"] and figures(first)[0] == "0 taps, 1 hint"
+}
