@@ -14,6 +14,12 @@ It's written in Stet, whose pages are experimental. It has only been tried in Ch
     stet test           # runs the tests, which need Chromium
     stet release        # writes the site to site/dist
 
+## Open question
+
+Should hints outlast a saved game that's lost? They're saved with their game, as taps are. So if
+the browser can't save, or another tab on the same card makes a later move, the card comes back as
+it was last saved, with just that game's hints. Rule 8 below is read in that way.
+
 ## How to play
 
 | To | Pointer | Keys |
@@ -150,18 +156,29 @@ These hold for every call that returns. It isn't proved that the code never pani
 - While a miss is current, the message ends with the clue for that ring and those blocks, unless
   the tray is empty, a block is held or a drop was just refused. A clue's wording is only tested.
 - A tap adds one to the count, unless the tray is empty or unchanged or the card is won, and then it
-  adds none. No other move, not even undo, changes the count, the last verdict or a win.
-- Recording a score keeps that card's fewest taps, and changes no other card's. When the page
-  records one, and saving it, are only tested.
+  adds none. No other move, not even undo, changes that count, the last verdict or a win.
+- Recording a score keeps that card's best, by hints and then taps, and changes no other card's.
+  When the page records one, what it records, and saving it, are only tested.
 - A press that goes down on a cell never ends as a tap. Telling whether a point is on a cell is only
   tested, and so is that the rest of the paper does tap.
 
+**Hints and marks**
+- A hint lays a block and adds one to the count of hints, unless the card is won or a tap would win
+  it, and then it changes nothing. No other move, not even undo, changes that count.
+- It lays a block that the tray lacked, using one of that shape, which ends up chosen. Any other
+  that's in its way or held goes to the rack, and the rest stay. It moves no block that its solution
+  keeps. Finding the solutions and choosing among them are only tested, and so is rule 7.
+- Marking a cell goes N, S, clear, and changes no other mark, no block, no count and no verdict.
+  Reversing every pole reverses each mark. Only those two moves and undo can change a mark.
+
 **Saved games**
 - Whatever saved game is read, the tray has the card's size and just the card's blocks, none of them
-  bent, held or chosen. The count isn't negative, and the card isn't won.
+  bent, held or chosen. Neither count is negative, every mark is inside the tray, and the card isn't
+  won.
 - If a game is saved and then accepted, it comes back with its laid blocks where they lay and the
-  rest on the rack. It has the same count, figure and ring, and its tray counts as unchanged just if
-  it did before. That every unwon game is accepted, and its trip through JSON, are only tested.
+  rest on the rack. It has the same marks, counts, figure and ring, and its tray counts as unchanged
+  just if it did before. That every unwon game is accepted, and its trip through JSON, are only
+  tested.
 
 ### What's checked as it runs
 
@@ -169,6 +186,7 @@ These panic if they're false, and the tests try every shape and lesson, and many
 
 - A shape's picture has an N and an S, and a tray has at least one row and column.
 - A lesson's diagram is a packing of known shapes, and a deal finds a packing.
+- For a tray that wouldn't win, a hint finds a block that fits inside the walls, and one to use.
 
 A stored tray is checked each time that it's read. If a block crosses its wall or shares a cell, the
 card opens afresh.
@@ -177,7 +195,9 @@ card opens afresh.
 
 - The jobs that are named above. The figure and the ring are compared with a plain model in floating
   point, and with figures that were worked out by hand or by a separate program.
-- Undo goes back through the earlier trays one at a time, up to a thousand of them.
+- The solutions are compared with a plain search, and each hint with a plain model. Rule 7 is tried
+  from random trays and marks, on lessons and dealt cards.
+- Undo goes back through the earlier trays and marks one step at a time, up to a thousand steps.
 - A held block goes to the rack at a tap or another choice, and undo brings it back to the hand.
 - Once it has glided into place, a held block shows all of both its pole marks, and a press takes it
   wherever it's drawn.
@@ -189,17 +209,21 @@ card opens afresh.
 - When the page saves, resumes and ends a game, also with two tabs or full storage, and what it says
   of progress and best scores.
 - The page itself: that keys and gestures make the right moves, and that it draws the game's blocks,
-  figure, ring, message and count. After a move the old figure is dimmed, and its ring is dashed.
+  marks, figure, ring, message and counts. After a move the old figure is dimmed, and its ring is
+  dashed. An empty tray's figure and ring aren't shown.
+- At 844 by 390, 390 by 800 and 1280 by 800, card 12's whole game is in view, and the stamp covers
+  no cell. On an upright phone, a card's tip may need scrolling to.
 
-No test listens to the sounds. Going Back to a page that the browser had frozen has only been tried
-by hand.
+No test listens to the sounds, and no real screen reader has been tried. Going Back to a page that
+the browser had frozen has only been tried by hand.
 
 ## The code
 
 It's all in site/src.
 
-- rules/ has the blocks, the tray, the field, the judging, the cards and saved games. All the claims
-  are here, apart from one on the message, in words.stet, and one on a press, in grip.stet.
+- rules/ has the blocks, the tray, the field, the judging, the cards, hints, marks and saved games.
+  All the claims are here, apart from one on the message, in words.stet, and one on a press, in
+  grip.stet.
 - picture/ works out where things are drawn, and draws them.
 - commands.stet and grip.stet turn keys and gestures into moves, and play.stet holds the game.
 - shelf.stet keeps each card's game in the browser, under a key such as `game/2`.
@@ -207,4 +231,6 @@ It's all in site/src.
 
 It uses Stet's look, icons, dialog, shortcuts, tooltips and extra/undo. It leaves out extra/sortable
 and extra/gestures, which reorder rows and pan pictures, since blocks here are dropped onto a
-canvas's cells. It has no toasts, since a clue has to stay while the player studies the card.
+canvas's cells. It has no toasts, since a clue has to stay while the player studies the card. The
+card's cells are plain buttons over its canvas, since extra/data_table's grid draws a table of
+records, and widgets/list_keys moves along only one axis.
