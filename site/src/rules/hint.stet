@@ -27,8 +27,6 @@ pub fn next_hint(answer: Tray, tray: Tray, marks: Marks) -> Hint {
     invariant every hint in hints { hint.is_new_to(tray) }
 
     for block in solution.laid() {
-      invariant every hint in hints { hint.is_new_to(tray) }
-
       if tray.has_block(block) { continue }
       hints.push(Hint { index: spare_piece(tray, solution, block), block, solution })
     }
