@@ -2,7 +2,8 @@
 
 A puzzle in a web page. A card shows the swirls that iron filings made over some hidden magnets. Fit
 the same magnets into your tray, tap the paper above it, and watch 12,000 filings settle. If they
-miss, the page circles the region that differs most, and says which poles near it are to blame.
+miss, the page says how many poles are right, circles the region that differs most, and says which
+poles near it are to blame.
 
 A course of twelve cards teaches you to read the lines, and you can deal new cards in three sizes.
 The page's address names its card, so you can send one to a friend.
@@ -13,12 +14,6 @@ It's written in Stet, whose pages are experimental. It has only been tried in Ch
     stet prove          # proves the claims
     stet test           # runs the tests, which need Chromium
     stet release        # writes the site to site/dist
-
-## Open question
-
-Should hints outlast a saved game that's lost? They're saved with their game, as taps are. So if
-the browser can't save, or another tab on the same card makes a later move, the card comes back as
-it was last saved, with just that game's hints. Rule 8 below is read in that way.
 
 ## How to play
 
@@ -47,10 +42,22 @@ enough in to show both its pole marks. Swapping poles never moves a block.
 The browser remembers your best win of each card, dealt or not, and the page shows it beside the
 card's title. The best has the fewest hints, and then the fewest taps. A tap isn't counted if the
 tray is empty or unchanged. It's unchanged if it looks just as it did at the last tap, or would with
-every pole reversed, whatever moves came between. The count stops when the card is won.
+every pole reversed, whatever moves came between. The count stops when the card is won. Wherever a
+score is shown, each number stays on the same line as its noun.
 
 The ring is where the filings differ most. The mistake may lie outside it. A tap on an empty tray
 shows "No field", with no needle or ring.
+
+## How many poles are right
+
+The figure can get worse when you add a correct block. So after a miss, the message says something
+like "8 of 14 poles are right.", just before it speaks of the ring.
+
+- The second number is how many bursts the card has, however many blocks are laid.
+- The first counts the poles of laid blocks that lie on a burst and are the right kind for it,
+  whichever block carries them. Held blocks, blocks on the rack and pencil marks count for nothing.
+- No card says which bursts are north (rule 2). So the whole tray is counted as it lies and with
+  every pole reversed, and **the larger count is shown.**
 
 ## Hints
 
@@ -112,7 +119,11 @@ there's nothing to undo. Emptying the tray keeps the counts.
 7. From any tray and any marks, hints alone reach a tray that wins, in no more hints than the card
    has blocks. None of them moves a block that an earlier one in that run laid.
 8. Every hint that lays a block counts toward that game's score, even if you undo it, empty the
-   tray, or leave and come back.
+   tray, or leave and come back. Hints go with their game, and don't outlast a saved game that's
+   lost, as when the browser can't save or another tab on the same card makes a later move.
+9. The count of right poles is about the blocks that are in the tray now, and is shown only while
+   their figure is current.
+10. A miss never says that all the poles are right.
 
 The field is a simple, flat one. Each block has two poles, whose pull falls off as one over the
 distance, and the rest of its metal has no effect.
