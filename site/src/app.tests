@@ -18,6 +18,7 @@ test "the help states the margin and where to tap, and lists the keys" {
     "tap the paper outside the tray's cells, or use the button or T",
   )
   expect tab.has_text(role(:dialog), "A press on an empty cell does nothing.")
+  expect tab.has_text(role(:dialog), "how many of the card's bursts have the right kind of pole")
   expect tab.has_text(role(:dialog), "Hint, or H, lays one block")
   expect tab.has_text(role(:dialog), "Press a cell of the card to mark it N")
   tab.click("Keys")

@@ -55,7 +55,7 @@ test "a hint stays counted through undo, emptying the tray and a reload" {
   expect blocks(tab) == [bar("C1", "A1"), bar("A3", "C3")] and is_dimmed(tab)
   press(tab, "ctrl+z")
   expect blocks(tab) == [bar("A1", "C1"), bar("A3", "C3")] and not is_dimmed(tab)
-  expect status(tab).starts_with("The ring marks")
+  expect status(tab).starts_with("2 of 4 poles are right. The ring marks")
   press(tab, "t")
   expect figures(tab) == ["1 tap, 1 hint", "19.9° off"]
   tab.click("Empty the tray")

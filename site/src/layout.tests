@@ -1,5 +1,5 @@
 import test_tabs { BrowserTab, css, wait }
-import ./player { open, press }
+import ./player { open, press, status }
 
 with test_tabs
 
@@ -59,4 +59,13 @@ test "the whole game is in view without scrolling, from the first tap to the win
   }
 
   expect tab.is_visible("Next card")
+}
+
+test "a miss's whole message is in view, with its count of poles" {
+  set_time_limit(120s)
+  size = each(sizes)
+  tab = open_at("/?card=12", size)
+  press(tab, "h h h t h t")
+  expect status(tab).starts_with("8 of 14 poles are right.")
+  expect_all_in_view(tab, size)
 }

@@ -7,6 +7,7 @@ import ./rules/course { lessons }
 import ./rules/game { Game }
 import ./rules/poles { Pole }
 import ./rules/scores { Score }
+import ./rules/tally { Tally, tally_poles }
 import ./rules/tray { Piece, Tray }
 
 pub table describe_card(id: CardId) -> Text {
@@ -57,13 +58,18 @@ fn describe_tray(game: Game) -> Text {
   match game.verdict() {
     some(:matched(_)) => "The filings match! {describe_win(game.card.answer, game.tray)}"
     some(:missed(_, ring)) => {
+      tally = tally_poles(game.card.answer, game.tray)
       clue = nearest_clue(game.card.answer, game.tray, ring)
 
       // Every miss has a clue, so the `never` can't be reached.
-      "The ring marks the biggest difference. {explain(clue else never)}"
+      "{describe_tally(tally)} The ring marks the biggest difference. {explain(clue else never)}"
     }
     none => guidance(game)
   }
+}
+
+fn describe_tally(tally: Tally) -> Text {
+  "{tally.right} of {tally.bursts} poles {if tally.right == 1 { "is" } else { "are" }} right."
 }
 
 table explain(clue: Clue) -> Text {

@@ -40,6 +40,12 @@ pub view Help(on.close) {
       "After a miss, a ring shows where the two patterns differ most."
     </p>
     <p>
+      <strong>"Right poles. "</strong>
+      "A miss also says how many of the card's bursts have the right kind of pole on them, reading "
+      "the card whichever way round suits more of yours. "
+      "Trust that count over the degrees, which can rise when you add a correct block."
+    </p>
+    <p>
       <strong>"Hints. "</strong>
       "Hint, or H, lays one block of a solution, and sends any in its way to the rack. "
       "It keeps as many of your blocks as it can, and then follows your pencil marks. "
