@@ -68,6 +68,7 @@ main h2 small {
 }
 
 #best { margin-inline: 0.75rem auto; color: var(--good) }
+.phrase { white-space: nowrap }
 
 .card-side { grid-area: card }
 .bench-side { grid-area: bench; container-type: inline-size }

@@ -8,10 +8,11 @@ import ./sound
 import ./views/deck { Deck }
 import ./views/help { Help }
 import ./views/notes { Notes }
+import ./views/score_text { ScoreText }
 import ./views/target { Target }
 import ./views/toolbar { BlockList, Toolbar }
 import ./views/workbench { Workbench }
-import ./words { describe_card, describe_score }
+import ./words { describe_card }
 
 view Page() {
   var listener = shortcuts.Listener()
@@ -60,7 +61,7 @@ view Table() {
       <h2>
         "{play.game.card.title} "
         if play.scores.best(play.game.card.id) is some(best) {
-          <small id="best">"Best: {describe_score(best)}"</small>
+          <small id="best">"Best: "<ScoreText score={best}/></small>
           " "
         }
         <small>{describe_card(play.game.card.id)}</small>
@@ -68,7 +69,7 @@ view Table() {
       <Target/>
     </section>
     <section class="bench-side">
-      <h2>"Your paper " <small id="taps">{describe_score(play.game.score())}</small></h2>
+      <h2>"Your paper " <small id="taps"><ScoreText score={play.game.score()}/></small></h2>
       <Workbench/>
       <BlockList/>
       <Toolbar/>

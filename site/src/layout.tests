@@ -69,3 +69,30 @@ test "a miss's whole message is in view, with its count of poles" {
   expect status(tab).starts_with("8 of 14 poles are right.")
   expect_all_in_view(tab, size)
 }
+
+// One line of a score is about 15 pixels high.
+fn expect_unbroken(tab: BrowserTab, selector: Str, phrases: List<Text>) {
+  expect tab.texts(css("{selector} .phrase")) == phrases
+  expect tab.bounding_boxes(css("{selector} .phrase")).all(box => box.height < 20.0)
+}
+
+test "on an upright phone, each number of a score is on the same line as its noun" {
+  set_time_limit(120s)
+  tab = open_at("/?card=12", (390, 800))
+  press(tab, "h h h h h h h s t")
+  expect tab.texts(css("#gap")) == ["13.3° off"]
+  expect status(tab).starts_with("12 of 14 poles are right.")
+  press(tab, "7 s t")
+  expect tab.texts(css("#best")) == ["Best: 2 taps, 7 hints"]
+  for score in ["#best", "#taps"] { expect_unbroken(tab, score, ["2 taps,", "7 hints"]) }
+  expect_all_in_view(tab, (390, 800))
+
+  tab.reload()
+  press(tab, "h h h h h h h t")
+  expect_unbroken(tab, "#best", ["1 tap,", "7 hints"])
+
+  tab.reload()
+  press(tab, "h h")
+  tab.click("Cards 1/12")
+  expect_unbroken(tab, ".thumbnail", ["1 tap,", "7 hints", "0 taps,", "2 hints"])
+}

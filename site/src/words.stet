@@ -15,9 +15,10 @@ pub table describe_card(id: CardId) -> Text {
   :dealt(size, _) => "A {size.name} card"
 }
 
-pub fn describe_score(score: Score) -> Text {
+// A line may break between these phrases, but not inside one.
+pub fn score_phrases(score: Score) -> List<Text> {
   taps = score.taps.with_noun("tap", "taps")
-  if score.hints == 0 { taps } else { "{taps}, {score.hints.with_noun("hint", "hints")}" }
+  if score.hints == 0 { [taps] } else { ["{taps},", score.hints.with_noun("hint", "hints")] }
 }
 
 pub fn describe_piece(piece: Piece) -> Text {

@@ -3,8 +3,8 @@ import ./rules/helpers { packed }
 
 expect degrees(7) == "0.7°" and degrees(199) == "19.9°"
 
-expect describe_score(Score { taps: 1 }) == "1 tap"
-expect describe_score(Score { taps: 2, hints: 1 }) == "2 taps, 1 hint"
+expect score_phrases(Score { taps: 1 }) == ["1 tap"]
+expect score_phrases(Score { taps: 2, hints: 1 }) == ["2 taps,", "1 hint"]
 
 test "a win is told apart as the card's packing, its reverse or another" {
   level = packed(2, 2, [Block(:domino), Block(:domino).shifted(0, 1).reversed()])

@@ -7,8 +7,8 @@ import ../rules/card { Card, CardId, LessonNumber, TraySize }
 import ../rules/course { lessons }
 import ../rules/saved_game { SavedGame, resume }
 import ../shelf
-import ../words { describe_score }
 import ./miniature { Miniature }
+import ./score_text { ScoreText }
 
 pub view Deck(on.close) {
   fn choose(id: CardId) {
@@ -66,12 +66,12 @@ view Standing(id: CardId) {
   }
 
   if play.scores.best(id) is some(score) {
-    <small class="matched">"Matched in {describe_score(score)}"</small>
+    <small class="matched">"Matched in "<ScoreText score={score}/></small>
   } else if @score_so_far is none {
     <small>"Not matched yet"</small>
   }
 
   if @score_so_far is some(score) {
-    <small class="in-progress">"In progress, {describe_score(score)}"</small>
+    <small class="in-progress">"In progress, "<ScoreText score={score}/></small>
   }
 }
