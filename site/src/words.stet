@@ -45,6 +45,18 @@ pub fn report(game: Game, outcome: Outcome) -> Text {
       and result.ends_with(explain(clue))
   }
 
+  // It has their count of right poles too.
+  claim if is_about_the_tap and game.verdict() is some(:missed(_, _)) {
+    result.contains(describe_tally(tally_poles(game.card.answer, game.tray)))
+  }
+
+  // No count is ever given of other blocks, or beside a figure that's out of date.
+  claim before describe_tally(tally) {
+    is_about_the_tap
+      and game.verdict() is some(:missed(_, _))
+      and tally == tally_poles(game.card.answer, game.tray)
+  }
+
   match outcome {
     :no_room => "There's no room for it there. Blocks can't share a cell or cross the tray's wall."
     :hinted(block) =>
