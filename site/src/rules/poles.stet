@@ -64,21 +64,11 @@ pub proof fn only_the_order_differs(card: Tray, theirs: Pole, attempt: Tray, our
 
 pub proof fn no_cell_is_listed_twice(tray: Tray, pole: Pole) {
   claim cells_with(tray.pieces, pole).all_distinct(cell => cell)
-
-  prove every cell: Cell { cells_with(tray.pieces, pole).count_of(cell) <= 1 } by {
-    listed_once(tray, pole, cell, tray.pieces.size)
-  }
 }
 
 pub proof fn just_the_poles_are_listed(tray: Tray, pole: Pole) {
   claim every cell: Cell {
     cells_with(tray.pieces, pole).has(cell) == has_pole(tray, pole, cell)
-  }
-
-  prove every cell: Cell {
-    cells_with(tray.pieces, pole).has(cell) == has_pole(tray, pole, cell)
-  } by {
-    listed_once(tray, pole, cell, tray.pieces.size)
   }
 }
 
@@ -95,8 +85,6 @@ pub proof fn listed_alike(first: [Piece], theirs: Pole, second: [Piece], ours: P
     listed_alike(first[..last], theirs, second[..last], ours)
     prove cells_with(first, theirs)
       == cells_with(first[..last], theirs) + cells_with([first[last]], theirs)
-    prove cells_with(second, ours)
-      == cells_with(second[..last], ours) + cells_with([second[last]], ours)
   }
 }
 

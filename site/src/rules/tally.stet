@@ -53,6 +53,7 @@ pub proof fn a_miss_is_never_all_right(card: Tray, attempt: Tray) {
     tally.right < tally.bursts
   }
 
+  // Whichever way round it's read, a full count means just the card's poles, and those win.
   a_full_count_lines_up(card, :north, attempt, :north)
   a_full_count_lines_up(card, :south, attempt, :south)
   a_full_count_lines_up(card, :north, attempt, :south)
