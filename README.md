@@ -173,6 +173,14 @@ These hold for every call that returns. It isn't proved that the code never pani
 - A press that goes down on a cell never ends as a tap. Telling whether a point is on a cell is only
   tested, and so is that the rest of the paper does tap.
 
+**Right poles**
+- The two numbers are as described above, and reversing every pole changes neither.
+- The message has a count exactly while a miss is current, unless the tray is empty, a block is held
+  or a drop was just refused. It's the count for the blocks that are now in the tray. Its wording,
+  and its place in the message, are only tested.
+- A miss has fewer right poles than the card has bursts, so long as no more blocks are laid than the
+  card has. That no game, with all its moves and undos, ever lays more is only tested.
+
 **Hints and marks**
 - A hint lays a block and adds one to the count of hints, unless the card is won or a tap would win
   it, and then it changes nothing. No other move, not even undo, changes that count.
@@ -207,7 +215,8 @@ card opens afresh.
 - The jobs that are named above. The figure and the ring are compared with a plain model in floating
   point, and with figures that were worked out by hand or by a separate program.
 - The solutions are compared with a plain search, and each hint with a plain model. Rule 7 is tried
-  from random trays and marks, on lessons and dealt cards.
+  from random trays and marks, on lessons and dealt cards. The count of right poles is compared with
+  a plain model too.
 - Undo goes back through the earlier trays and marks one step at a time, up to a thousand steps.
 - A held block goes to the rack at a tap or another choice, and undo brings it back to the hand.
 - Once it has glided into place, a held block shows all of both its pole marks, and a press takes it
@@ -223,7 +232,8 @@ card opens afresh.
   marks, figure, ring, message and counts. After a move the old figure is dimmed, and its ring is
   dashed. An empty tray's figure and ring aren't shown.
 - At 844 by 390, 390 by 800 and 1280 by 800, card 12's whole game is in view, and the stamp covers
-  no cell. On an upright phone, a card's tip may need scrolling to.
+  no cell. On an upright phone, a card's tip may need scrolling to. At 390 by 800, no line breaks
+  between a score's number and its noun.
 
 No test listens to the sounds, and no real screen reader has been tried. Going Back to a page that
 the browser had frozen has only been tried by hand.
@@ -232,9 +242,9 @@ the browser had frozen has only been tried by hand.
 
 It's all in site/src.
 
-- rules/ has the blocks, the tray, the field, the judging, the cards, hints, marks and saved games.
-  All the claims are here, apart from one on the message, in words.stet, and one on a press, in
-  grip.stet.
+- rules/ has the blocks, the tray, the field, the judging, the count of right poles, the cards,
+  hints, marks and saved games. All the claims are here, apart from those on the message, in
+  words.stet, and one on a press, in grip.stet.
 - picture/ works out where things are drawn, and draws them.
 - commands.stet and grip.stet turn keys and gestures into moves, and play.stet holds the game.
 - shelf.stet keeps each card's game in the browser, under a key such as `game/2`.
