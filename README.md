@@ -130,7 +130,12 @@ distance, and the rest of its metal has no effect.
 
 ### What's proved
 
-These hold for every call that returns. It isn't proved that the code never panics.
+The proofs are about the game's rules, and not the page around them. That a key or a gesture makes
+the right move, and that the page shows and saves what the rules say, are only tested. It isn't
+proved that the code never stops with an error.
+
+Below, the *figure* is how many degrees off a tap was, and the *clue* is the sentence that names the
+poles to blame. A tap's result is *current* while the tray is unchanged.
 
 **Blocks**
 - A block's two poles are on two of its own cells. No block in the tray crosses its wall or shares a
@@ -147,12 +152,11 @@ These hold for every call that returns. It isn't proved that the code never pani
 
 **Judging**
 - The field is the sum of the pushes and pulls of the poles in the tray, each rounded to a whole
-  number. Turning that into a slant in degrees is only tested.
-- Reversing every pole changes the slant of the field at no point, and changes neither the verdict,
-  the average gap nor the ring.
-- The gaps are the angles between the two slants, at just the points that rule 3 names, or 45° where
-  just one field cancels out. A tap wins exactly when they average no more than the margin, and the
-  figure is that average, rounded up to a tenth of a degree. A test holds the margin at 3°.
+  number. Turning that into the field's slant, in degrees, is only tested.
+- Reversing every pole changes no slant, no figure and no ring, nor whether a tap wins.
+- The figure is the average angle between the card's slant and the tray's, at the points that rule 3
+  names, rounded up to a tenth of a degree. A point where just one field cancels out counts as 45°.
+- A tap wins exactly when the figure is within the margin. That the margin is 3° is only tested.
 - A tray with the card's poles and no others always wins, whichever blocks carry them, and so does
   one with all of them reversed.
 - The ring is centered inside the tray, on a cell, between two or where four meet. No other such
@@ -162,31 +166,32 @@ These hold for every call that returns. It isn't proved that the code never pani
 
 **Tapping**
 - A tap leaves the blocks in the tray where they lay. Its figure and ring come from judging those
-  blocks, and count as current exactly while the tray is unchanged. Reversing every pole is no
-  change.
-- While a miss is current, the message ends with the clue for that ring and those blocks, unless
-  the tray is empty, a block is held or a drop was just refused. A clue's wording is only tested.
+  blocks, and are current exactly while the tray is unchanged. Reversing every pole is no change.
 - A tap adds one to the count, unless the tray is empty or unchanged or the card is won, and then it
   adds none. No other move, not even undo, changes that count, the last verdict or a win.
 - Recording a score keeps that card's best, by hints and then taps, and changes no other card's.
-  When the page records one, what it records, and saving it, are only tested.
+  That a win records the right score is only tested.
 - A press that goes down on a cell never ends as a tap. Telling whether a point is on a cell is only
   tested, and so is that the rest of the paper does tap.
 
 **Right poles**
-- The two numbers are as described above, and reversing every pole changes neither.
-- The message has a count exactly while a miss is current, unless the tray is empty, a block is held
-  or a drop was just refused. It's the count for the blocks that are now in the tray. Its wording,
-  and its place in the message, are only tested.
+- The two numbers follow "How many poles are right", and reversing every pole changes neither.
 - A miss has fewer right poles than the card has bursts, so long as no more blocks are laid than the
   card has. That no game, with all its moves and undos, ever lays more is only tested.
+
+**The message**
+- While a miss is current, the message has the count of right poles and ends with the clue, unless
+  the tray is empty, a block is held or a drop was just refused. It has a count at no other time.
+- Both are worked out from the blocks that are now in the tray. Putting them into words, with the
+  right numbers and cells, is only tested, and so is the count's place in the message.
 
 **Hints and marks**
 - A hint lays a block and adds one to the count of hints, unless the card is won or a tap would win
   it, and then it changes nothing. No other move, not even undo, changes that count.
 - It lays a block that the tray lacked, using one of that shape, which ends up chosen. Any other
-  that's in its way or held goes to the rack, and the rest stay. It moves no block that its solution
-  keeps. Finding the solutions and choosing among them are only tested, and so is rule 7.
+  that's in its way or held goes to the rack, and the rest stay.
+- It moves no block that belongs to the packing that it's following. That this packing solves the
+  card, and so that a hint is right, is only tested. So are the choice of packing, and rule 7.
 - Marking a cell goes N, S, clear, and changes no other mark, no block, no count and no verdict.
   Reversing every pole reverses each mark. Only those two moves and undo can change a mark.
 
@@ -194,10 +199,10 @@ These hold for every call that returns. It isn't proved that the code never pani
 - Whatever saved game is read, the tray has the card's size and just the card's blocks, none of them
   bent, held or chosen. Neither count is negative, every mark is inside the tray, and the card isn't
   won.
-- If a game is saved and then accepted, it comes back with its laid blocks where they lay and the
-  rest on the rack. It has the same marks, counts, figure and ring, and its tray counts as unchanged
-  just if it did before. That every unwon game is accepted, and its trip through JSON, are only
-  tested.
+- Unless it's refused as damaged, a saved game comes back with its laid blocks where they lay and
+  the rest on the rack. It has the same marks, counts, figure and ring, and the figure is current
+  exactly if it was before. That an undamaged game is never refused, and survives being stored as
+  text, are only tested.
 
 ### What's checked as it runs
 
