@@ -1,5 +1,5 @@
-import test_tabs { BrowserTab, css }
-import ./player { blocks, figures, is_dimmed, letter_on_a1, marks, open, press, standing, status }
+import test_tabs
+import ./player { blocks, chosen, figures, is_dimmed, letter_on_a1, marks, open, press, standing, status }
 
 with test_tabs
 
@@ -8,8 +8,6 @@ const miss = "1 down 2 down down t"
 const racked = "bar, on the rack"
 
 fn bar(north: Str, south: Str) -> Text { "bar, north at {north}, south at {south}" }
-
-fn chosen(tab: BrowserTab) -> List<Text> { tab.texts(css("#blocks [aria-pressed=true]")) }
 
 test "hints lead to a win, and any win without them is better" {
   set_time_limit(120s)

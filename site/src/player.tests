@@ -26,6 +26,8 @@ pub fn press(tab: BrowserTab, keys: Str) {
 
 pub fn blocks(tab: BrowserTab) -> List<Text> { tab.texts(css("#blocks li")) }
 
+pub fn chosen(tab: BrowserTab) -> List<Text> { tab.texts(css("#blocks [aria-pressed=true]")) }
+
 pub fn status(tab: BrowserTab) -> Text { tab.texts(css("#status"))[0] }
 
 pub fn figures(tab: BrowserTab) -> List<Text> { tab.texts(css("#best, #taps, #gap")) }
