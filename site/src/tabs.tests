@@ -1,6 +1,15 @@
 // One card, played in two tabs.
 import test_tabs { BrowserTab, css, wait }
-import ./player { blocks, chosen, color, figures, is_iron, is_red, open, press, status }
+import ./commands { Command, applies, carry_out }
+import ./player {
+  blocks, chosen, click_at, color, drag, figures, is_iron, is_red, marks, open, point_at, press,
+  status,
+}
+import ./rules/block { Cell }
+import ./rules/card { Card }
+import ./rules/game { Game }
+import ./rules/saved_game { SavedGame, resume }
+import ./words { describe_mark, describe_piece, score_phrases }
 
 with test_tabs
 
@@ -110,4 +119,122 @@ test "another tab's tap brings its filings and its ring" {
   wait(400ms)
   expect is_iron(color(second, "#filings", 180, 360))
   expect is_red(color(second, "#hand", 210, 240)) and is_red(color(second, "#card-marks", 390, 240))
+}
+
+table Step    | keys: Str         | command: Command {
+  first_bar   | "1"               | :choose(0)
+  second_bar  | "2"               | :choose(1)
+  let_go      | "escape"          | :let_go
+  down        | "down"            | :nudge(:down)
+  up          | "up"              | :nudge(:up)
+  turn        | "r"               | :twist(:turn)
+  swap        | "s"               | :twist(:swap_poles)
+  take_out    | "backspace"       | :take_out
+  reverse_all | "shift+s"         | :reverse_every_pole
+  empty       | "shift+backspace" | :empty_tray
+  undo        | "ctrl+z"          | :undo
+  tap         | "t"               | :tap
+  hint        | "h"               | :hint
+  mark        | ""                | :mark(Cell { x: 1, y: 1 })
+}
+
+type Turn { is_first: Bool, step: Step }
+type Turns = List<Turn> where 6 <= it.size <= 14
+
+fn expect_shown(tab: BrowserTab, game: Game) {
+  described = game.tray.pieces.map(piece => describe_piece(piece))
+  expect blocks(tab) == described
+  expect chosen(tab) == if game.selected is some(index) { [described[index]] } else { [] }
+  expect marks(tab) == game.marks.map((cell, pole) => describe_mark(cell, pole))
+  expect tab.texts(css("#taps")) == [score_phrases(game.score()).join(" ")]
+  expect tab.is_enabled("Undo") == game.can_undo() and tab.is_visible("Matched") == game.is_won
+}
+
+// The model has a game for each tab, and no storage. A step that changes what a reload would bring
+// back reloads the other tab's game, unless that's showing a win.
+test "two tabs that take turns play one game between them" (turns: Turns) {
+  set_time_limit(120s)
+  tabs = [open("/?card=2"), open("/?card=2")]
+  card = Card(:lesson(2))
+  var games = [Game(card), Game(card)], saved: SavedGame? = none
+  for turn in turns {
+    (mine, other) = if turn.is_first { (0, 1) } else { (1, 0) }
+    if turn.step == :mark { tabs[mine].click(css("#cell-1-1")) }
+    press(tabs[mine], turn.step.keys)
+
+    was = copy games[mine]
+    if applies(turn.step.command, was) { _ = carry_out(turn.step.command, edit games[mine]) }
+    now = if games[mine].is_won { none } else { some(SavedGame(games[mine])) }
+    if not was.is_won and now != SavedGame(was) {
+      saved = now
+      if not games[other].is_won { games[other] = resume(card, saved) }
+    }
+
+    for index, tab in tabs { expect_shown(tab, games[index]) }
+  }
+
+  tabs[0].reload()
+  expect_shown(tabs[0], resume(card, saved))
+}
+
+type Input = key(Step) | button(Text) | press_bar | press_paper | drag_bar
+
+fn give(tab: BrowserTab, input: Input) {
+  match input {
+    :key(:mark) => tab.click(css("#cell-1-1"))
+    :key(step) => press(tab, step.keys)
+    :button(label) => if tab.is_enabled(label) { tab.click(label) }
+    :press_bar => click_at(tab, 300, 360)
+    :press_paper => click_at(tab, 50, 400)
+    :drag_bar => drag(tab, (300, 360), (300, 240))
+  }
+}
+
+// A tab that's frozen, or just slow, hasn't yet been told of the other's save.
+test "any key or press acts as it would after a reload, even if the tab hasn't heard of the change" {
+  set_time_limit(240s)
+  tab = open("/?card=2")
+  tab.set_reduced_motion(true)
+  press(tab, "{miss} h ctrl+z")
+  tab.click("A1, no mark")
+  newer = tab.stored(:local, "game/2")
+  buttons = ["Turn", "Flip over", "Swap poles", "Undo", "Empty the tray", "Hint", "Tap the paper"]
+  for input in Step.all.map(step => Input.key(step))
+      + buttons.map(label => Input.button(label))
+      + [Input.press_bar, :press_paper, :drag_bar] {
+    tab.store(:local, "game/2", newer)
+    tab.reload()
+    give(tab, input)
+    expected = (tab.screen(), tab.stored(:local, "game/2"))
+
+    press(tab, "shift+backspace 1 down 2 down up")
+    tab.store(:local, "game/2", newer, is_heard: false)
+    give(tab, input)
+    expect (tab.screen(), tab.stored(:local, "game/2")) == expected
+  }
+}
+
+test "a drag that another tab's move overtakes drops nothing" {
+  set_time_limit(120s)
+  tab = open("/?card=2")
+  press(tab, miss)
+  newer = tab.stored(:local, "game/2")
+  press(tab, "shift+backspace")
+  point_at(tab, 245, 545)
+  tab.pointer_down()
+  point_at(tab, 300, 240)
+  tab.store(:local, "game/2", newer, is_heard: each(true, false))
+  tab.pointer_up()
+  expect blocks(tab) == missed_bars and chosen(tab).is_empty()
+  expect status(tab).starts_with("2 of 4 poles are right.")
+}
+
+test "a win that the tab hasn't heard of shows as the best score at the next key" {
+  set_time_limit(120s)
+  tab = open("/?card=2")
+  press(tab, miss)
+  tab.store(:local, "game/2", none, is_heard: false)
+  tab.store(:local, "scores", `{"fewest_taps":{"2":2}}`, is_heard: false)
+  press(tab, "t")
+  expect blocks(tab) == racked_bars and figures(tab) == ["Best: 2 taps", "0 taps", "No field"]
 }
