@@ -101,9 +101,21 @@ there's nothing to undo. Emptying the tray keeps the counts.
 - A win ends the saved game, and the moves that follow it aren't saved. The card next opens afresh.
 - A saved game that's damaged, isn't a legal tray of that card's blocks, or has a negative count or
   a mark outside the tray, opens afresh. Best scores are kept apart from the games.
-- If the browser can't save, play goes on, and a card comes back as it was last saved.
-- Tabs on different cards never disturb each other. **With two tabs on one card, only the later
-  move's game is kept.** Just opening a card or choosing a block isn't a move.
+- If the browser can't save, play goes on, and a card comes back as it was last saved. While you
+  stay on the card, unsaved moves aren't thrown back to that save.
+
+### Two tabs on one card
+
+**A tab never saves an older game over a newer one.** When another tab changes the card's saved
+game, this one takes it up as a reload would, at the latest before your next key or press acts. So
+nothing is held or chosen, a drag is called off, and there's nothing to undo.
+
+- If the other tab won, this one starts the card afresh, and shows the best score. A tab that's
+  showing its own win goes on showing it.
+- Opening a card, choosing a block or playing a different card disturbs no other tab.
+- Another tab's save also replaces any moves that this one couldn't save.
+- A browser has no lock on its storage, so of two moves that are made in different tabs within a few
+  milliseconds, one may be lost.
 
 ## The rules that it keeps
 
@@ -120,10 +132,12 @@ there's nothing to undo. Emptying the tray keeps the counts.
    has blocks. None of them moves a block that an earlier one in that run laid.
 8. Every hint that lays a block counts toward that game's score, even if you undo it, empty the
    tray, or leave and come back. Hints go with their game, and don't outlast a saved game that's
-   lost, as when the browser can't save or another tab on the same card makes a later move.
+   lost, as when the browser can't save.
 9. The count of right poles is about the blocks that are in the tray now, and is shown only while
    their figure is current.
 10. A miss never says that all the poles are right.
+11. So long as the browser can save, playing a card in two tabs by turns loses no laid block, mark,
+    tap or hint.
 
 The field is a simple, flat one. Each block has two poles, whose pull falls off as one over the
 distance, and the rest of its metal has no effect.
@@ -203,6 +217,8 @@ poles to blame. A tap's result is *current* while the tray is unchanged.
   the rest on the rack. It has the same marks, counts, figure and ring, and the figure is current
   exactly if it was before. That an undamaged game is never refused, and survives being stored as
   text, are only tested.
+- A game is saved only if storage has just been found to hold what this tab last read or wrote for
+  that card. Taking up another tab's game, and so rule 11, is only tested.
 
 ### What's checked as it runs
 
@@ -232,7 +248,8 @@ card opens afresh.
 - The filings that are drawn follow the field that's judged, and don't move when every pole is
   reversed. They're left a little ragged on purpose, most of all where the field is weak.
 - When the page saves, resumes and ends a game, also with two tabs or full storage, and what it says
-  of progress and best scores.
+  of progress and best scores. Random turns in two tabs are compared with a model, and each key,
+  button and gesture is tried in a tab that hasn't yet heard of the other's move.
 - The page itself: that keys and gestures make the right moves, and that it draws the game's blocks,
   marks, figure, ring, message and counts. After a move the old figure is dimmed, and its ring is
   dashed. An empty tray's figure and ring aren't shown.
@@ -249,10 +266,11 @@ It's all in site/src.
 
 - rules/ has the blocks, the tray, the field, the judging, the count of right poles, the cards,
   hints, marks and saved games. All the claims are here, apart from those on the message, in
-  words.stet, and one on a press, in grip.stet.
+  words.stet, one on a press, in grip.stet, and one on saving, in shelf.stet.
 - picture/ works out where things are drawn, and draws them.
 - commands.stet and grip.stet turn keys and gestures into moves, and play.stet holds the game.
-- shelf.stet keeps each card's game in the browser, under a key such as `game/2`.
+- shelf.stet keeps each card's game in the browser, under a key such as `game/2`, and tells when
+  another tab has changed it.
 - app.stet and views/ have the markup, and words.stet has the page's messages.
 
 It uses Stet's look, icons, dialog, shortcuts, tooltips and extra/undo. It leaves out extra/sortable

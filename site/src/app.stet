@@ -20,6 +20,7 @@ view Page() {
   var is_reading_help = false
 
   fn press_key(event: KeyEvent) {
+    play.catch_up()
     if @listener.press(event, shortcuts_for(play.game)) is some(command) { play.run(command) }
   }
 

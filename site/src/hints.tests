@@ -1,5 +1,7 @@
 import test_tabs
-import ./player { blocks, chosen, figures, is_dimmed, letter_on_a1, marks, open, press, standing, status }
+import ./player {
+  blocks, chosen, figures, is_dimmed, letter_on_a1, marks, open, press, standing, status,
+}
 
 with test_tabs
 
@@ -151,10 +153,11 @@ test "a saved game with a negative count of hints, or a mark outside the tray, o
 test "with two tabs on one card, a mark or a hint is a move, unless there's nothing to mend" {
   set_time_limit(120s)
   (first, second) = (open("/?card=2"), open("/?card=2"))
-  press(first, "h h")
+  press(first, "h")
   press(second, "h")
   second.click("B2, no mark")
   press(first, "h")
+  expect status(first) == "Nothing to mend. Tap the paper." and second.is_enabled("Undo")
   first.reload()
-  expect marks(first) == ["B2, marked north"] and figures(first)[0] == "0 taps, 1 hint"
+  expect marks(first) == ["B2, marked north"] and figures(first)[0] == "0 taps, 2 hints"
 }

@@ -16,8 +16,12 @@ const deals_per_size = 100_000
 live saved_scores = storage.slot("scores", Scores())
 pub live scores = @saved_scores.value
 
-pub var game = shelf.load(card_in_address())
+var entry = shelf.Entry(card_in_address())
+live other_tabs = storage.watch(shelf.key_prefix, on.outside_change: catch_up())
+
+pub var game = @entry.game()
 pub var round = 0
+pub var loads = 0
 pub var outcome = Outcome.done
 var press: Grip? = none
 
@@ -47,10 +51,25 @@ task follow_waking {
 }
 
 fn start(id: CardId) {
-  @game = shelf.load(id)
+  load(id)
   @round += 1
+}
+
+fn load(id: CardId) {
+  @entry = shelf.Entry(id)
+  @game = @entry.game()
+  @loads += 1
   @outcome = :done
   @press = none
+}
+
+// Takes up another tab's change to this card's game. News of one can come late, so call this before
+// working out what a key or a press means. It's no new round, which would lose the focus and the
+// very press that led here.
+pub fn catch_up() {
+  if @game.is_won or not @entry.is_stale() { return }
+  load(@game.card.id)
+  @saved_scores.read_again()
 }
 
 // The card that's already on the table is only started again if it has been won.
@@ -69,6 +88,8 @@ pub fn open_next() {
 pub fn new_deal(size: TraySize) -> CardId { :dealt(size, u32(Random.below(deals_per_size))) }
 
 pub fn run(command: Command) {
+  catch_up()
+
   // A block can be twisted while it's carried, but anything else calls the drag off.
   if command is not :twist(_) { @press = none }
   if command is :twist(twist) and edit @press is some(press) and press.carried() is not none {
@@ -80,7 +101,7 @@ pub fn run(command: Command) {
   marks_before = copy @game.marks
   @outcome = carry_out(command, edit @game)
   is_move = command == :tap or @game.tray != before or @game.marks != marks_before
-  if is_move and not was_won { shelf.save(@game) }
+  if is_move and not was_won { @entry.save(@game) }
   if @game.tray.laid() != before.laid() { sound.clack() }
   if command == :tap { knock() }
   if @game.is_won and not was_won { celebrate(@game.card.id, @game.score()) }
@@ -97,6 +118,7 @@ fn celebrate(id: CardId, score: Score) {
 }
 
 pub fn pointer_down(pointer: Int, spot: Vector) {
+  catch_up()
   if @press is some(other) and other.pointer != pointer { return }
   started = Grip(@game, pointer, spot)
   if started.piece is some(index) { run(:choose(index)) }
@@ -108,6 +130,7 @@ pub fn pointer_move(pointer: Int, spot: Vector) {
 }
 
 pub fn pointer_up(pointer: Int) {
+  catch_up()
   if @press?.pointer != pointer { return }
   if @press.take()?.outcome(@game) is some(command) { run(command) }
 }

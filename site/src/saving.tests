@@ -112,20 +112,6 @@ test "tabs on different cards each keep their own game, and a dealt card its bes
   expect figures(first) == ["Best: 1 tap", "0 taps", "No tap yet"] and blocks(second) == missed_bars
 }
 
-test "with two tabs on one card, the later move's game is kept" {
-  set_time_limit(120s)
-  (first, second) = (open("/?card=2"), open("/?card=2"))
-  press(first, "1 down 2 down down s")
-  press(second, "1 down")
-  if each(true, false) { press(first, "t") }
-  press(second, "2 down down t")
-
-  // Neither choosing a block nor playing on after a win is saved.
-  press(first, if first.is_visible("Next card") { "1 s t" } else { "1 escape" })
-  first.reload()
-  expect blocks(first) == missed_bars and first.texts(css("#taps")) == ["1 tap"]
-}
-
 test "a damaged game opens afresh, and best scores are unaffected" {
   set_time_limit(120s)
   tab = open("/?card=1")

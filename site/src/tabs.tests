@@ -1,4 +1,5 @@
 // One card, played in two tabs.
+import random
 import test_tabs { BrowserTab, css, wait }
 import ./commands { Command, applies, carry_out }
 import ./player {
@@ -138,9 +139,6 @@ table Step    | keys: Str         | command: Command {
   mark        | ""                | :mark(Cell { x: 1, y: 1 })
 }
 
-type Turn { is_first: Bool, step: Step }
-type Turns = List<Turn> where 6 <= it.size <= 14
-
 fn expect_shown(tab: BrowserTab, game: Game) {
   described = game.tray.pieces.map(piece => describe_piece(piece))
   expect blocks(tab) == described
@@ -152,18 +150,21 @@ fn expect_shown(tab: BrowserTab, game: Game) {
 
 // The model has a game for each tab, and no storage. A step that changes what a reload would bring
 // back reloads the other tab's game, unless that's showing a win.
-test "two tabs that take turns play one game between them" (turns: Turns) {
-  set_time_limit(120s)
+test "two tabs that take turns play one game between them" {
+  set_time_limit(240s)
+  var rng = random.new(each(0..3))
   tabs = [open("/?card=2"), open("/?card=2")]
+  for tab in tabs { tab.set_reduced_motion(true) }
   card = Card(:lesson(2))
-  var games = [Game(card), Game(card)], saved: SavedGame? = none
-  for turn in turns {
-    (mine, other) = if turn.is_first { (0, 1) } else { (1, 0) }
-    if turn.step == :mark { tabs[mine].click(css("#cell-1-1")) }
-    press(tabs[mine], turn.step.keys)
+  var games = [Game(card), Game(card)], saved: SavedGame? = none, mine = 0
+  for _ in 0..80 {
+    if rng.below(3) == 0 { mine = 1 - mine }
+    (other, step) = (1 - mine, Step.all[rng.below(Step.all.size)])
+    if step == :mark { tabs[mine].click(css("#cell-1-1")) }
+    press(tabs[mine], step.keys)
 
     was = copy games[mine]
-    if applies(turn.step.command, was) { _ = carry_out(turn.step.command, edit games[mine]) }
+    if applies(step.command, was) { _ = carry_out(step.command, edit games[mine]) }
     now = if games[mine].is_won { none } else { some(SavedGame(games[mine])) }
     if not was.is_won and now != SavedGame(was) {
       saved = now
@@ -171,10 +172,11 @@ test "two tabs that take turns play one game between them" (turns: Turns) {
     }
 
     for index, tab in tabs { expect_shown(tab, games[index]) }
+    if rng.below(20) == 0 {
+      tabs[mine].reload()
+      games[mine] = resume(card, saved)
+    }
   }
-
-  tabs[0].reload()
-  expect_shown(tabs[0], resume(card, saved))
 }
 
 type Input = key(Step) | button(Text) | press_bar | press_paper | drag_bar

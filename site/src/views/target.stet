@@ -26,7 +26,7 @@ pub view Target() {
     restart on play.game.tray,
       play.game.marks,
       play.game.selected,
-      play.knocks,
+      play.game.settled,
       play.carried,
       @pixels
 

@@ -22,7 +22,7 @@ pub view Workbench() {
     restart on play.game.tray,
       play.game.marks,
       play.game.selected,
-      play.knocks,
+      play.game.settled,
       play.carried,
       @pixels
 
@@ -51,7 +51,7 @@ pub view Workbench() {
     on.pointercancel={play.pointer_cancel(event.id)}
   >
     <canvas id="tray"></canvas>
-    <LooseFilings pixels={@pixels}/>
+    <LooseFilings key={play.loads} pixels={@pixels}/>
     <canvas id="hand"></canvas>
   </div>
 }
