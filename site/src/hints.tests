@@ -1,6 +1,7 @@
 import test_tabs
 import ./player {
-  blocks, chosen, figures, is_dimmed, letter_on_a1, marks, open, press, standing, status,
+  blocks, chosen, figures, hold, is_dimmed, laid, letter_on_a1, marks, open, press, standing,
+  status,
 }
 
 with test_tabs
@@ -160,4 +161,18 @@ test "with two tabs on one card, a mark or a hint is a move, unless there's noth
   expect status(first) == "Nothing to mend. Tap the paper." and second.is_enabled("Undo")
   first.reload()
   expect marks(first) == ["B2, marked north"] and figures(first)[0] == "0 taps, 2 hints"
+}
+
+test "a long press gives one hint, on H or on the button" {
+  set_time_limit(120s)
+  tab = open("/?card=12")
+  hold(tab, "h")
+  expect figures(tab)[0] == "0 taps, 1 hint" and laid(tab) == ["tee, north at C1, south at B2"]
+  expect status(tab).starts_with("Hint: tee, north at C1, south at B2.")
+  hold(tab, "h")
+  expect figures(tab)[0] == "0 taps, 2 hints"
+  expect laid(tab) == ["square, north at D1, south at E2", "tee, north at C1, south at B2"]
+  tab.focus("Hint")
+  hold(tab, "enter")
+  expect figures(tab)[0] == "0 taps, 3 hints"
 }

@@ -24,7 +24,16 @@ pub fn press(tab: BrowserTab, keys: Str) {
   for key in keys.words() { tab.press(key) }
 }
 
+// Holds a key down through ten repeats, and lets it go.
+pub fn hold(tab: BrowserTab, key: Str) {
+  tab.key_down(key)
+  for _ in 0..10 { tab.key_repeat(key) }
+  tab.key_up(key)
+}
+
 pub fn blocks(tab: BrowserTab) -> List<Text> { tab.texts(css("#blocks li")) }
+
+pub fn laid(tab: BrowserTab) -> List<Text> { blocks(tab).filter(block => block.contains("north")) }
 
 pub fn chosen(tab: BrowserTab) -> List<Text> { tab.texts(css("#blocks [aria-pressed=true]")) }
 

@@ -3,8 +3,8 @@ import random
 import test_tabs { BrowserTab, css, wait }
 import ./commands { Command, applies, carry_out }
 import ./player {
-  blocks, chosen, click_at, color, drag, figures, is_iron, is_red, marks, open, point_at, press,
-  status,
+  blocks, chosen, click_at, color, drag, figures, is_iron, is_red, laid, marks, open, point_at,
+  press, status,
 }
 import ./rules/block { Cell }
 import ./rules/card { Card }
@@ -18,8 +18,6 @@ with test_tabs
 const miss = "1 down 2 down down t"
 const missed_bars: List<Text> = ["bar, north at A1, south at C1", "bar, north at A3, south at C3"]
 const racked_bars: List<Text> = ["bar, on the rack", "bar, on the rack"]
-
-fn laid(tab: BrowserTab) -> List<Text> { blocks(tab).filter(block => block.contains("north")) }
 
 test "a key in an old tab acts on the newer game" {
   set_time_limit(120s)
