@@ -73,6 +73,8 @@ shape, cells and poles.
 - The message names the block and its poles until your next action. A hint isn't a tap, so it
   settles no filings and wins nothing.
 - If a tap would already win, a hint changes nothing and isn't counted. A won card gives no hints.
+- One press gives one hint, however long it's held, whether it's H or a key on the button. The other
+  keys repeat.
 - One undo takes back all that a hint moved, but not its count. Hints are shown after taps, as in
   "2 taps, 1 hint", and a win with hints counts as matched.
 
@@ -138,6 +140,7 @@ nothing is held or chosen, a drag is called off, and there's nothing to undo.
 10. A miss never says that all the poles are right.
 11. So long as the browser can save, playing a card in two tabs by turns loses no laid block, mark,
     tap or hint.
+12. One press never costs more than one hint.
 
 The field is a simple, flat one. Each block has two poles, whose pull falls off as one over the
 distance, and the rest of its metal has no effect.
@@ -238,6 +241,7 @@ card opens afresh.
 - The solutions are compared with a plain search, and each hint with a plain model. Rule 7 is tried
   from random trays and marks, on lessons and dealt cards. The count of right poles is compared with
   a plain model too.
+- A key that's held down gives at most one hint.
 - Undo goes back through the earlier trays and marks one step at a time, up to a thousand steps.
 - A held block goes to the rack at a tap or another choice, and undo brings it back to the hand.
 - Once it has glided into place, a held block shows all of both its pole marks, and a press takes it

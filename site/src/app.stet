@@ -21,7 +21,10 @@ view Page() {
 
   fn press_key(event: KeyEvent) {
     play.catch_up()
-    if @listener.press(event, shortcuts_for(play.game)) is some(command) { play.run(command) }
+    command = @listener.press(event, shortcuts_for(play.game)) else return
+
+    // A hint can't be taken back, so a press gives just one. A button ignores repeats by itself.
+    if not (command == :hint and event.repeat) { play.run(command) }
   }
 
   <div class="desk" on.keydown={press_key(event)}>
