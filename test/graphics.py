@@ -133,7 +133,31 @@ def crash_the_gpu():
         expect_miss(tab)
 
 
+def wipe_each_canvas():
+    """Canvases are restored one at a time, so each has to come back without the others' help."""
+    with missed_game([]) as tab:
+        tried = set()
+        for opener in [None, "header button", "[aria-label=Help]"]:
+            if opener:
+                tab.click(opener)
+            before = tab.still_pictures()
+            assert before.keys() - tried, f"{opener} showed no pictures"
+            for name in [name for name in before if name not in tried]:
+                canvas = f"document.getElementById('{name}')"
+                tab.run(f"{canvas}.dispatchEvent(new Event('contextlost'))")
+                tab.run(f"{canvas}.getContext('2d').reset()")
+                assert tab.pictures()[name] != before[name], f"{name} was blank to begin with"
+                tab.run(f"{canvas}.dispatchEvent(new Event('contextrestored'))")
+                wait_for(f"{name} to come back", lambda: tab.pictures() == before)
+            if opener:
+                tab.click("[aria-label=Close]")
+            else:
+                tried = set(before)
+        expect_miss(tab)
+
+
 # This ends the script if Chromium hangs.
 signal.signal(signal.SIGALRM, lambda *_: sys.exit("Chromium took too long"))
 signal.alarm(300)
+wipe_each_canvas()
 crash_the_gpu()
