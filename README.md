@@ -13,6 +13,7 @@ It's written in Stet, whose pages are experimental. It has only been tried in Ch
     stet run --watch    # serves the page
     stet prove          # proves the claims
     stet test           # runs the tests, which need Chromium
+    stet test --scripts # also runs test/graphics.py, which needs Python
     stet release        # writes the site to site/dist
 
 ## How to play
@@ -47,6 +48,8 @@ score is shown, each number stays on the same line as its noun.
 
 The ring is where the filings differ most. The mistake may lie outside it. A tap on an empty tray
 shows "No field", with no needle or ring.
+
+If the browser restarts its graphics, every picture comes back by itself, as it was.
 
 ## How many poles are right
 
@@ -257,6 +260,8 @@ card opens afresh.
 - The page itself: that keys and gestures make the right moves, and that it draws the game's blocks,
   marks, figure, ring, message and counts. After a move the old figure is dimmed, and its ring is
   dashed. An empty tray's figure and ring aren't shown.
+- Every canvas of the game, the list of cards and the help is drawn as it was after it's wiped and
+  restored, and the first two after Chromium's GPU process has crashed.
 - At 844 by 390, 390 by 800 and 1280 by 800, card 12's whole game is in view, and the stamp covers
   no cell. On an upright phone, a card's tip may need scrolling to. At 390 by 800, no line breaks
   between a score's number and its noun.
@@ -266,7 +271,7 @@ the browser had frozen has only been tried by hand.
 
 ## The code
 
-It's all in site/src.
+It's all in site/src, apart from test/graphics.py, which drives Chromium to wipe the canvases.
 
 - rules/ has the blocks, the tray, the field, the judging, the count of right poles, the cards,
   hints, marks and saved games. All the claims are here, apart from those on the message, in

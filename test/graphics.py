@@ -146,9 +146,11 @@ def wipe_each_canvas():
                 canvas = f"document.getElementById('{name}')"
                 tab.run(f"{canvas}.dispatchEvent(new Event('contextlost'))")
                 tab.run(f"{canvas}.getContext('2d').reset()")
-                assert tab.pictures()[name] != before[name], f"{name} was blank to begin with"
+                is_back = lambda: tab.run(f"{canvas}.toDataURL()") == before[name]
+                assert not is_back(), f"{name} was blank to begin with"
                 tab.run(f"{canvas}.dispatchEvent(new Event('contextrestored'))")
-                wait_for(f"{name} to come back", lambda: tab.pictures() == before)
+                wait_for(f"{name} to come back", is_back)
+            tab.expect_pictures(before)
             if opener:
                 tab.click("[aria-label=Close]")
             else:

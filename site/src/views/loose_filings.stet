@@ -4,6 +4,7 @@ import ../picture/paper { draw_filings }
 import ../picture/pen { fresh_pen, prefers_stillness }
 import ../picture/shiver { shiver, shiver_seconds }
 import ../play
+import ./canvases
 
 pub view LooseFilings(pixels: Int) {
   var grains = sprinkle(1)
@@ -32,7 +33,7 @@ pub view LooseFilings(pixels: Int) {
   }
 
   task paint {
-    restart on @frames_moved, pixels
+    restart on @frames_moved, pixels, canvases.restorations
 
     await next_draw()
     draw_filings(fresh_pen("filings", pixels), @shown)

@@ -6,6 +6,7 @@ import ../picture/paper { card_color, draw_filings, draw_grid, draw_paper }
 import ../picture/pen { fresh_pen, pixel_width }
 import ../picture/sheet { Grid }
 import ../play
+import ./canvases
 import ./card_cells { CardCells }
 
 pub view Target() {
@@ -13,7 +14,7 @@ pub view Target() {
   var filings = settle(sprinkle(0), play.game.card.answer)
 
   task paint {
-    restart on @pixels
+    restart on @pixels, canvases.restorations
 
     _ = await Window.next_frame()
     pen = fresh_pen("card", @pixels)
@@ -28,7 +29,8 @@ pub view Target() {
       play.game.selected,
       play.game.settled,
       play.carried,
-      @pixels
+      @pixels,
+      canvases.restorations
 
     _ = await Window.next_frame()
     pen = fresh_pen("card-marks", @pixels)

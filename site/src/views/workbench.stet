@@ -5,6 +5,7 @@ import ../picture/pen { fresh_pen, pixel_width, prefers_stillness }
 import ../picture/scene { Scene }
 import ../picture/sheet { Vector, sheet_width }
 import ../play
+import ./canvases
 import ./loose_filings { LooseFilings }
 
 const longest_frame_ms = 50.0
@@ -24,7 +25,8 @@ pub view Workbench() {
       play.game.selected,
       play.game.settled,
       play.carried,
-      @pixels
+      @pixels,
+      canvases.restorations
 
     goal = Scene(play.game, play.carried)
     loop {
