@@ -96,3 +96,29 @@ test "on an upright phone, each number of a score is on the same line as its nou
   tab.click("Cards 1/12")
   expect_unbroken(tab, ".thumbnail", ["1 tap,", "7 hints", "0 taps,", "2 hints"])
 }
+
+const short_phones = [(360, 640), (375, 667), (390, 664)]
+
+// The paper is 600 units across, and the twelfth card's cells, which are the smallest, are 76.8.
+fn cell_width(tab: BrowserTab) -> F64 { tab.bounding_box(css(".bench")).width * 76.8 / 600.0 }
+
+test "on a short phone, a miss's whole message is in view with the rest of the game" {
+  set_time_limit(120s)
+  size = each(short_phones)
+  tab = open_at("/?card=12", size)
+  press(tab, "h h h t")
+  expect tab.texts(css("#gap")) == ["25.6° off"]
+  expect status(tab)
+    == "6 of 14 poles are right. The ring marks the biggest difference. "
+      + "On the card, lines burst out of E3, so a pole belongs there."
+  expect_all_in_view(tab, size)
+  expect cell_width(tab) >= 28.0
+
+  tab.visit("/?card=2")
+  press(tab, "1 down 2 down down t")
+  expect tab.texts(css("#gap")) == ["19.9° off"]
+  expect status(tab)
+    == "2 of 4 poles are right. The ring marks the biggest difference. "
+      + "On the card, A1 and A3 attract. Yours are alike, and repel."
+  expect_all_in_view(tab, size)
+}
