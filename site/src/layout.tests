@@ -3,7 +3,8 @@ import ./player { open, press, status }
 
 with test_tabs
 
-const sizes = [(844, 390), (390, 800), (1280, 800)]
+const short_phones: List<(Int, Int)> = [(360, 640), (375, 667), (390, 664)]
+const sizes: List<(Int, Int)> = [(844, 390), (390, 800), (1280, 800)] + short_phones
 
 fn open_at(address: Str, size: (Int, Int)) -> BrowserTab {
   tab = open(address)
@@ -97,8 +98,6 @@ test "on an upright phone, each number of a score is on the same line as its nou
   expect_unbroken(tab, ".thumbnail", ["1 tap,", "7 hints", "0 taps,", "2 hints"])
 }
 
-const short_phones = [(360, 640), (375, 667), (390, 664)]
-
 // The paper is 600 units across, and the twelfth card's cells, which are the smallest, are 76.8.
 fn cell_width(tab: BrowserTab) -> F64 { tab.bounding_box(css(".bench")).width * 76.8 / 600.0 }
 
@@ -121,4 +120,30 @@ test "on a short phone, a miss's whole message is in view with the rest of the g
     == "2 of 4 poles are right. The ring marks the biggest difference. "
       + "On the card, A1 and A3 attract. Yours are alike, and repel."
   expect_all_in_view(tab, size)
+}
+
+// These cards have the longest titles, a best score goes under them, and the horseshoe's hint makes
+// the longest message.
+test "on an upright phone of any height from 640, the longest message fits, and cells stay large" {
+  set_time_limit(240s)
+  tab = open_at("/?card=1", (360, 640))
+  tab.store(
+    :local,
+    "scores",
+    `{"with_hints":{"9":{"taps":12,"hints":5},"12":{"taps":12,"hints":7}}}`,
+  )
+  tab.visit("/?card={each(9, 12)}")
+  press(tab, "h h h h t ctrl+z h")
+  expect tab.is_visible(css("#best"))
+  expect status(tab).starts_with("Hint:") and status(tab).contains("poles are right")
+  for width in [360, 375, 390] {
+    for height in [640, 664, 667, 690, 719, 720, 750, 784, 844] {
+      tab.resize(width, height)
+      expect_all_in_view(tab, (width, height))
+      expect cell_width(tab) >= 28.0
+      buttons = tab.bounding_boxes(css(".toolbar button"))
+      expect buttons.all(button => button.width >= 24.0 and button.height >= 44.0)
+      expect not tab.overflows_horizontally(css(".toolbar button"))
+    }
+  }
 }
