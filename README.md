@@ -49,6 +49,10 @@ score is shown, each number stays on the same line as its noun.
 The ring is where the filings differ most. The mistake may lie outside it. A tap on an empty tray
 shows "No field", with no needle or ring.
 
+On a phone as small as 360 by 640, the card, the paper, the rack, the buttons, the figure and a miss's
+whole message are in view together. On a short one, the buttons go beside the paper. A card's tip
+may need scrolling to.
+
 If the browser restarts its graphics, every picture comes back by itself, as it was.
 
 ## How many poles are right
@@ -262,8 +266,9 @@ card opens afresh.
   dashed. An empty tray's figure and ring aren't shown.
 - Every canvas of the game, the list of cards and the help is drawn as it was after it's wiped and
   restored, and the first two after Chromium's GPU process has crashed.
-- At 844 by 390, 390 by 800 and 1280 by 800, card 12's whole game is in view, and the stamp covers
-  no cell. On an upright phone, a card's tip may need scrolling to. At 390 by 800, no line breaks
+- At 360 by 640, 375 by 667, 390 by 664, 390 by 800, 844 by 390 and 1280 by 800, card 12's whole game
+  is in view, and the stamp covers no cell. The longest message also fits, with the paper's cells at
+  least 28 pixels wide, at 27 sizes from 360 by 640 to 390 by 844. At 390 by 800, no line breaks
   between a score's number and its noun.
 
 No test listens to the sounds, and no real screen reader has been tried. Going Back to a page that

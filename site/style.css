@@ -319,7 +319,23 @@ dialog h2 { font: bold 1.35rem var(--font-heading) }
   .card-side h2 { margin-bottom: 5.5rem }
   .gauge { position: absolute; grid-area: card; bottom: 0; left: 0; width: calc(30% - 0.75rem) }
   .gauge strong { min-width: 100%; font-size: 1.1rem; white-space: nowrap }
-  .bench { max-width: max(20rem, 100svh - 29rem); margin-inline: auto }
+  .bench { max-width: max(16rem, 100svh - 29rem); margin-inline: auto }
+}
+
+/* On a short phone, the buttons go beside the bench. At 14rem, the smallest cells are 28px wide. */
+@media (22rem <= width < 28rem) and (height < 45rem) {
+  .bench-side {
+    display: grid;
+    grid-template-columns: minmax(0, max(14rem, 100svh - 24.75rem)) minmax(5.75rem, 1fr);
+    column-gap: 0.4rem;
+  }
+
+  .bench-side h2 { grid-column: 1 / -1 }
+  .bench { width: 100%; max-width: none }
+  .toolbar { display: grid; grid-template-columns: 1fr 1fr; margin: 0 }
+  .toolbar button { min-width: 0; padding-inline: 0; line-height: 1.2 }
+  .toolbar button:last-child { grid-column: 1 / -1 }
+  #status { line-height: 1.3 }
 }
 
 /* Sideways, the sheets take the window's height, and the header and notes go beside them. */
