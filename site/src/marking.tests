@@ -1,4 +1,4 @@
-import test_tabs { css }
+import test_tabs { BrowserTab, TestColor, css, wait }
 import ./player { blocks, color, figures, is_dimmed, letter_on_a1, marks, open, press, standing }
 
 with test_tabs
@@ -80,4 +80,35 @@ test "an old game and score still load, and marks leave that game's figure curre
   }
 
   expect marks(tab).is_empty()
+}
+
+// What's drawn over the paper in a square that reaches this far from its middle.
+fn patch(tab: BrowserTab, middle: (Int, Int), reach: Int) -> List<TestColor> {
+  wait(200ms)
+  List.filled_by(25, index => {
+    (across, down) = (index % 5 - 2, index / 5 - 2)
+    color(tab, "#hand", middle.0 + across * reach / 2, middle.1 + down * reach / 2)
+  })
+}
+
+fn is_pencil_tag(color: TestColor) -> Bool { color == TestColor { r: 255, g: 246, b: 184, a: 255 } }
+
+// The corner of the eleventh card's C2 is at (284, 172), and so is the held rod's north.
+test "a held rod shows its N over a mark, which comes back when the rod has gone" {
+  set_time_limit(120s)
+  tab = open("/?card=11")
+  tab.set_reduced_motion(true)
+  hold_rod = "3 down r left 1 down 6 down down 3 r"
+  press(tab, hold_rod)
+  expect blocks(tab)[2] == "rod, held above the tray"
+  north = patch(tab, (284, 172), 12)
+  expect north.has(TestColor { r: 168, g: 38, b: 24, a: 255 })
+
+  press(tab, "shift+backspace")
+  for label in ["C2, no mark", "C2, marked north"] { tab.click(label) }
+  press(tab, hold_rod)
+  expect patch(tab, (284, 172), 12) == north
+  expect marks(tab) == ["C2, marked south"] and is_pencil_tag(color(tab, "#card-marks", 273, 161))
+  press(tab, "backspace")
+  expect patch(tab, (284, 172), 12).any(is_pencil_tag)
 }
