@@ -1,5 +1,13 @@
+import random
 import test_tabs { BrowserTab, TestColor, css, wait }
-import ./player { blocks, color, figures, is_dimmed, letter_on_a1, marks, open, press, standing }
+import ./commands { carry_out, shortcuts_for }
+import ./picture/sheet { Vector, block_center, cell_center }
+import ./picture/sprite { Sprite }
+import ./player {
+  blocks, color, figures, is_dimmed, letter_on_a1, marks, open, point_at, press, standing,
+}
+import ./rules/card { Card }
+import ./rules/game { Game }
 
 with test_tabs
 
@@ -82,6 +90,9 @@ test "an old game and score still load, and marks leave that game's figure curre
   expect marks(tab).is_empty()
 }
 
+const north_color = TestColor { r: 168, g: 38, b: 24, a: 255 }
+const south_color = TestColor { r: 24, g: 74, b: 144, a: 255 }
+
 // What's drawn over the paper in a square that reaches this far from its middle.
 fn patch(tab: BrowserTab, middle: (Int, Int), reach: Int) -> List<TestColor> {
   wait(200ms)
@@ -102,7 +113,7 @@ test "a held rod shows its N over a mark, which comes back when the rod has gone
   press(tab, hold_rod)
   expect blocks(tab)[2] == "rod, held above the tray"
   north = patch(tab, (284, 172), 12)
-  expect north.has(TestColor { r: 168, g: 38, b: 24, a: 255 })
+  expect north.has(north_color)
 
   press(tab, "shift+backspace")
   for label in ["C2, no mark", "C2, marked north"] { tab.click(label) }
@@ -111,4 +122,60 @@ test "a held rod shows its N over a mark, which comes back when the rod has gone
   expect marks(tab) == ["C2, marked south"] and is_pencil_tag(color(tab, "#card-marks", 273, 161))
   press(tab, "backspace")
   expect patch(tab, (284, 172), 12).any(is_pencil_tag)
+}
+
+fn open_all_marked(game: Game) -> BrowserTab {
+  tab = open("/?card={game.card.id.code()}")
+  tab.set_reduced_motion(true)
+  for cell in game.tray.cells() { tab.click("{cell.label()}, no mark") }
+  tab
+}
+
+// A letter reaches about 0.15 of a cell from the middle of its disc.
+fn expect_clear_poles(tab: BrowserTab, sprite: Sprite) {
+  (block, size) = (sprite.block, sprite.station.cell_size)
+  for (pole, disc) in [(block.north, north_color), (block.south, south_color)] {
+    arm = (cell_center(pole) - block_center(block)).rotated(sprite.spin) * size
+    middle = sprite.station.center + arm
+    seen = patch(
+      tab,
+      (middle.x.to_int_clamped(), middle.y.to_int_clamped()),
+      (0.17 * size).to_int_clamped(),
+    )
+    expect seen.has(disc) and not seen.any(is_pencil_tag)
+  }
+}
+
+test "with every cell marked, a block that's held anywhere shows both its letters" {
+  set_time_limit(240s)
+  var game = Game(Card(:lesson(each(5, 11)))), rng = random.new(1), held = 0
+  tab = open_all_marked(game)
+  keys = ["1", "2", "3", "left", "right", "up", "down", "down", "r", "r", "f"]
+  while held < 16 {
+    key = keys[rng.below(keys.size)]
+    shortcut = shortcuts_for(game).first_where(shortcut => shortcut.keys == key) else continue
+    _ = carry_out(shortcut.id, edit game)
+    press(tab, key)
+    index = game.held() else continue
+    expect_clear_poles(tab, Sprite(game.tray, index, none))
+    held += 1
+  }
+}
+
+// The second card's cells are 120 across, so this carries the poles over every part of one.
+test "with every cell marked, a block that's dragged anywhere shows both its letters" {
+  set_time_limit(240s)
+  game = Game(Card(:lesson(2)))
+  tab = open_all_marked(game)
+  var sprite = Sprite(game.tray, 0, none)
+  sprite.station.cell_size = 120.0
+  point_at(tab, 245, 545)
+  tab.pointer_down()
+  for y in 200..320 by 40 {
+    for x in 260..380 by 40 {
+      point_at(tab, x, y)
+      sprite.station.center = Vector { x: F64(x), y: F64(y) }
+      expect_clear_poles(tab, sprite)
+    }
+  }
 }
