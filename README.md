@@ -90,6 +90,7 @@ shape, cells and poles.
 Pressing a cell of the card marks it N, then S, then clears it. The mark shows in that cell's corner
 on both card and paper. Marks cost nothing, are never judged, and never make a figure out of date.
 
+- On the paper, a mark shows over a laid block, but goes under one that's held or dragged.
 - Each change of a mark is one step of undo. Reversing every pole reverses the marks in the same
   step, even with an empty tray. Emptying the tray leaves them.
 - While the keyboard's focus is on the card, the arrows go from cell to cell. A block's number gives
@@ -148,6 +149,7 @@ nothing is held or chosen, a drag is called off, and there's nothing to undo.
 11. So long as the browser can save, playing a card in two tabs by turns loses no laid block, mark,
     tap or hint.
 12. One press never costs more than one hint.
+13. No mark hides a pole of a block that's held or dragged.
 
 The field is a simple, flat one. Each block has two poles, whose pull falls off as one over the
 distance, and the rest of its metal has no effect.
@@ -252,7 +254,7 @@ card opens afresh.
 - Undo goes back through the earlier trays and marks one step at a time, up to a thousand steps.
 - A held block goes to the rack at a tap or another choice, and undo brings it back to the hand.
 - Once it has glided into place, a held block shows all of both its pole marks, and a press takes it
-  wherever it's drawn.
+  wherever it's drawn. No pencil mark covers either letter of a held or dragged block.
 - Lessons and dealt cards can be won by a player's moves, and not with an empty tray, with a block
   left out or with just one of several reversed. Dealt cards fill their trays, and a link keeps
   dealing the same card. Only a sample of the deals is tried.

@@ -47,11 +47,12 @@ pub fn Scene.draw_under(self, pen: Pen, game: Game, carried: Carried?) {
 pub fn Scene.draw_over(self, pen: Pen, game: Game, carried: Carried?) {
   draw_ring(pen, game)
   if carried is some(dragged) { draw_landing(pen, game, dragged) }
+  draw_pencil_marks(pen, game)
+
+  // A raised block's poles can be anywhere in a cell, so it goes over the marks.
   if raised(game, carried) is some(index) {
     draw_sprite(pen, @sprites[index], true, is_raised: true)
   }
-
-  draw_pencil_marks(pen, game)
 }
 
 fn raised(game: Game, carried: Carried?) -> Int? {
