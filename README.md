@@ -127,6 +127,14 @@ nothing is held or chosen, a drag is called off, and there's nothing to undo.
 - A browser has no lock on its storage, so of two moves that are made in different tabs within a few
   milliseconds, one may be lost.
 
+## Limits
+
+- A press on bare paper or on the tray's wall taps, and may cost a tap. That includes a second click
+  where a held block overhung the tray, once the first has turned it away.
+- The ring's line may cross a burst, even the one that the clue names.
+- A game that the browser fails to save gives no warning.
+- Only its address leads back to an unfinished deal. The list of cards has just the course.
+
 ## The rules that it keeps
 
 1. Blocks take whole cells of the tray, and never share one.
