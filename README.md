@@ -49,9 +49,9 @@ score is shown, each number stays on the same line as its noun.
 The ring is where the filings differ most. The mistake may lie outside it. A tap on an empty tray
 shows "No field", with no needle or ring.
 
-On a phone as small as 360 by 640, the card, the paper, the rack, the buttons, the figure and a miss's
-whole message are in view together. On a short one, the buttons go beside the paper. A card's tip
-may need scrolling to.
+On a phone as small as 360 by 640, the card, the paper, the rack, the buttons, the figure and a
+miss's whole message are in view together. On a short one, the buttons go beside the paper. A card's
+tip may need scrolling to.
 
 If the browser restarts its graphics, every picture comes back by itself, as it was.
 
@@ -237,8 +237,9 @@ poles to blame. A tap's result is *current* while the tray is unchanged.
   the rest on the rack. It has the same marks, counts, figure and ring, and the figure is current
   exactly if it was before. That an undamaged game is never refused, and survives being stored as
   text, are only tested.
-- A game is saved only if storage has just been found to hold what this tab last read or wrote for
-  that card. Taking up another tab's game, and so rule 11, is only tested.
+- Saving a game writes nothing unless storage has just been found to hold the text that this tab
+  remembers, and it remembers the new text only if the browser took it. Reading that text when a
+  card opens, taking up another tab's game, and so rule 11, are only tested.
 
 ### What's checked as it runs
 
@@ -276,13 +277,13 @@ card opens afresh.
   dashed. An empty tray's figure and ring aren't shown.
 - Every canvas of the game, the list of cards and the help is drawn as it was after it's wiped and
   restored, and the first two after Chromium's GPU process has crashed.
-- At 360 by 640, 375 by 667, 390 by 664, 390 by 800, 844 by 390 and 1280 by 800, card 12's whole game
-  is in view, and the stamp covers no cell. The longest message also fits, with the paper's cells at
-  least 28 pixels wide, at 27 sizes from 360 by 640 to 390 by 844. At 390 by 800, no line breaks
-  between a score's number and its noun.
+- At 360 by 640, 375 by 667, 390 by 664, 390 by 800, 844 by 390 and 1280 by 800, card 12's whole
+  game is in view, and the stamp covers no cell. The longest message also fits, with the paper's
+  cells at least 28 pixels wide, at 27 sizes from 360 by 640 to 390 by 844. At 390 by 800, no line
+  breaks between a score's number and its noun.
 
 No test listens to the sounds, and no real screen reader has been tried. Going Back to a page that
-the browser had frozen has only been tried by hand.
+the browser had frozen, and storage that's shut off during a game, have only been tried by hand.
 
 ## The code
 
@@ -290,7 +291,7 @@ It's all in site/src, apart from test/graphics.py, which drives Chromium to wipe
 
 - rules/ has the blocks, the tray, the field, the judging, the count of right poles, the cards,
   hints, marks and saved games. All the claims are here, apart from those on the message, in
-  words.stet, one on a press, in grip.stet, and one on saving, in shelf.stet.
+  words.stet, one on a press, in grip.stet, and those on saving, in shelf.stet.
 - picture/ works out where things are drawn, and draws them.
 - commands.stet and grip.stet turn keys and gestures into moves, and play.stet holds the game.
 - shelf.stet keeps each card's game in the browser, under a key such as `game/2`, and tells when

@@ -21,9 +21,11 @@ live other_tabs = storage.watch(shelf.key_prefix, on.outside_change: catch_up())
 
 pub var game = @entry.game()
 pub var round = 0
-pub var loads = 0
 pub var outcome = Outcome.done
 var press: Grip? = none
+
+// Each game that's loaded brings its own filings, even within a round.
+pub var loads = 0
 
 // Every tap shakes the filings, even one that the game doesn't count.
 pub var knocks = 0

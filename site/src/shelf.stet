@@ -34,6 +34,13 @@ pub fn Entry.save(edit self, game: Game) {
     last Storage.get(area, key) returned found and found == old @seen
   }
 
+  // What it has seen changes just when the browser takes the save.
+  claim every Storage.set(_, _, text) returned is_saved {
+    @seen == if is_saved { text } else { old @seen }
+  }
+
+  claim if Storage.set never called { @seen == old @seen }
+
   key = key_for(@id)
   text = if game.is_won { none } else { some(json.encode(SavedGame(game))) }
   if Storage.get(:local, key) == @seen and Storage.set(:local, key, text) { @seen = text }
