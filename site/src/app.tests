@@ -1,5 +1,5 @@
 import test_tabs { css, role, wait }
-import ./player { click_at, color, drag, is_iron, is_red, is_blue, open }
+import ./player { click_at, color, drag, is_blue, is_iron, is_red, open }
 
 with test_tabs
 

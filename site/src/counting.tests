@@ -1,5 +1,6 @@
 import test_tabs { BrowserTab, css }
 import ./player { blocks, figures, is_dimmed, marks, open, press, status }
+import ./second_card { miss_clue, missed_tab }
 
 with test_tabs
 
@@ -12,10 +13,8 @@ fn expect_miss(tab: BrowserTab, gap: Str, count: Str) {
 
 test "a move drops the count of poles, undo and a reload keep it, and a win has none" {
   set_time_limit(120s)
-  message =
-    "2 of 4 poles are right. {ring} On the card, A1 and A3 attract. Yours are alike, and repel."
-  tab = open("/?card=2")
-  press(tab, "1 down 2 down down t")
+  message = "2 of 4 poles are right. {ring} {miss_clue}"
+  tab = missed_tab()
   expect status(tab) == message and figures(tab) == ["1 tap", "19.9° off"]
   press(tab, "2 s")
   expect status(tab)

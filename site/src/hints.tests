@@ -3,14 +3,9 @@ import ./player {
   blocks, chosen, figures, hold, is_dimmed, laid, letter_on_a1, marks, open, press, standing,
   status,
 }
+import ./second_card { bar, miss, missed_bars, racked, racked_bars }
 
 with test_tabs
-
-// These are on the second card.
-const miss = "1 down 2 down down t"
-const racked = "bar, on the rack"
-
-fn bar(north: Str, south: Str) -> Text { "bar, north at {north}, south at {south}" }
 
 test "hints lead to a win, and any win without them is better" {
   set_time_limit(120s)
@@ -55,7 +50,7 @@ test "a hint stays counted through undo, emptying the tray and a reload" {
   press(tab, "{miss} h")
   expect blocks(tab) == [bar("C1", "A1"), bar("A3", "C3")] and is_dimmed(tab)
   press(tab, "ctrl+z")
-  expect blocks(tab) == [bar("A1", "C1"), bar("A3", "C3")] and not is_dimmed(tab)
+  expect blocks(tab) == missed_bars and not is_dimmed(tab)
   expect status(tab).starts_with("2 of 4 poles are right. The ring marks")
   press(tab, "t")
   expect figures(tab) == ["1 tap, 1 hint", "19.9° off"]
@@ -147,7 +142,7 @@ test "a saved game with a negative count of hints, or a mark outside the tray, o
   for (was, now) in [(`"hints":1`, `"hints":-1`), (`"x":1,"y":1`, `"x":1,"y":3`)] {
     tab.store(:local, "game/2", saved.replace(was, now))
     tab.reload()
-    expect blocks(tab) == [racked, racked] and marks(tab).is_empty() and figures(tab)[0] == "0 taps"
+    expect blocks(tab) == racked_bars and marks(tab).is_empty() and figures(tab)[0] == "0 taps"
   }
 }
 

@@ -1,5 +1,5 @@
 import test_tabs { wait }
-import ./player { blocks, color, figures, hold, is_red, is_blue, open, press, status }
+import ./player { blocks, color, figures, hold, is_blue, is_red, open, press, status }
 
 with test_tabs
 

@@ -1,5 +1,6 @@
 import test_tabs { BrowserTab, css, wait }
 import ./player { open, press, status }
+import ./second_card { miss, miss_clue }
 
 with test_tabs
 
@@ -114,11 +115,10 @@ test "on a short phone, a miss's whole message is in view with the rest of the g
   expect cell_width(tab) >= 28.0
 
   tab.visit("/?card=2")
-  press(tab, "1 down 2 down down t")
+  press(tab, miss)
   expect tab.texts(css("#gap")) == ["19.9° off"]
   expect status(tab)
-    == "2 of 4 poles are right. The ring marks the biggest difference. "
-      + "On the card, A1 and A3 attract. Yours are alike, and repel."
+    == "2 of 4 poles are right. The ring marks the biggest difference. " + miss_clue
   expect_all_in_view(tab, size)
 }
 

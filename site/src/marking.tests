@@ -6,6 +6,7 @@ import ./picture/sprite { Sprite }
 import ./player {
   blocks, color, figures, is_dimmed, letter_on_a1, marks, open, point_at, press, standing,
 }
+import ./second_card { missed_bars }
 import ./rules/card { Card }
 import ./rules/game { Game }
 
@@ -81,7 +82,7 @@ test "an old game and score still load, and marks leave that game's figure curre
   tab.reload()
   expect figures(tab) == ["Best: 1 tap", "0 taps", "No tap yet"]
   tab.visit("/?card=2")
-  expect blocks(tab) == ["bar, north at A1, south at C1", "bar, north at A3, south at C3"]
+  expect blocks(tab) == missed_bars
   for label in ["B2, no mark", "B2, marked north", "B2, marked south"] {
     tab.click(label)
     expect figures(tab) == ["1 tap", "19.9° off"] and not is_dimmed(tab)

@@ -1,5 +1,8 @@
 import test_tabs { css, wait }
-import ./player { blocks, click_at, color, drag, is_red, open, point_at, press, status }
+import ./player {
+  blocks, chosen, click_at, color, drag, figures, is_red, open, point_at, press, status,
+}
+import ./second_card { missed_bars, parallel_bars, racked_bars }
 
 with test_tabs
 
@@ -28,13 +31,13 @@ test "a block that's dropped on another goes back, and the page says why" {
 
 test "a block that's turned on the way and then refused goes back to where it lay" {
   tab = open("/?card=2")
-  press(tab, "1 down 2 down down")
+  press(tab, parallel_bars)
   point_at(tab, 300, 360)
   tab.pointer_down()
   point_at(tab, 300, 240)
   press(tab, "r")
   tab.pointer_up()
-  expect blocks(tab) == [top_bar, "bar, north at A3, south at C3"]
+  expect blocks(tab) == missed_bars
 }
 
 test "one click chooses a block, and a second turns it" {
@@ -52,11 +55,11 @@ test "a second click on the cell that a bar has turned away from does nothing" {
   press(tab, "1 down down")
   for _ in 0..2 { click_at(tab, 180, 240) }
   expect blocks(tab)[0] == "bar, north at B1, south at B3"
-  expect tab.texts(css("#taps, #gap")) == ["0 taps", "No tap yet"]
-  expect tab.texts(css("#blocks [aria-pressed=true]")) == [blocks(tab)[0]]
+  expect figures(tab) == ["0 taps", "No tap yet"]
+  expect chosen(tab) == [blocks(tab)[0]]
 
   click_at(tab, 60, 240)
-  expect tab.texts(css("#taps, #gap")) == ["1 tap", "43.9° off"]
+  expect figures(tab) == ["1 tap", "43.9° off"]
 }
 
 test "a held block is turned by a press on it, even where it hangs over the rack" {
@@ -112,7 +115,7 @@ test "Escape, or choosing another block, calls off a drag" {
   point_at(tab, 300, 120)
   press(tab, each("escape", "2"))
   tab.pointer_up()
-  expect blocks(tab) == ["bar, on the rack", "bar, on the rack"]
+  expect blocks(tab) == racked_bars
 }
 
 test "an interrupted touch moves nothing, and a second finger is ignored" {
@@ -121,7 +124,7 @@ test "an interrupted touch moves nothing, and a second finger is ignored" {
   tab.finger_down(bench, 245.0, 545.0)
   tab.finger_move(bench, 300.0, 360.0)
   tab.cancel_touch()
-  expect blocks(tab) == ["bar, on the rack", "bar, on the rack"]
+  expect blocks(tab) == racked_bars
 
   tab.finger_down(bench, 245.0, 545.0)
   tab.finger_move(bench, 300.0, 120.0)

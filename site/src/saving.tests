@@ -1,19 +1,8 @@
 import test_tabs { BrowserTab, css, wait }
 import ./player { blocks, color, figures, is_dimmed, is_iron, is_red, open, press, status }
+import ./second_card { miss, miss_clue, missed_bars, missed_tab, racked_bars }
 
 with test_tabs
-
-// These are on the second card.
-const miss = "1 down 2 down down t"
-const missed_bars: List<Text> = ["bar, north at A1, south at C1", "bar, north at A3, south at C3"]
-const racked_bars: List<Text> = ["bar, on the rack", "bar, on the rack"]
-const clue = "On the card, A1 and A3 attract. Yours are alike, and repel."
-
-fn missed_tab() -> BrowserTab {
-  tab = open("/?card=2")
-  press(tab, miss)
-  tab
-}
 
 test "a miss comes back after a reload, and a win ends the saved game" {
   set_time_limit(120s)
@@ -21,7 +10,7 @@ test "a miss comes back after a reload, and a win ends the saved game" {
   tab.reload()
   wait(200ms)
   expect blocks(tab) == missed_bars and figures(tab) == ["1 tap", "19.9° off"]
-  expect status(tab).ends_with(clue) and not is_dimmed(tab)
+  expect status(tab).ends_with(miss_clue) and not is_dimmed(tab)
   expect is_red(color(tab, "#hand", 210, 240)) and is_red(color(tab, "#card-marks", 390, 240))
   press(tab, "t shift+s t")
   expect figures(tab) == ["1 tap", "19.9° off"]
@@ -77,7 +66,7 @@ test "after a look at another card, a figure that was out of date still is" {
   expect blocks(tab) == [missed_bars[0], "bar, north at C3, south at A3"]
   expect figures(tab) == ["1 tap", "19.9° off"] and is_dimmed(tab)
   press(tab, "2 s")
-  expect status(tab).ends_with(clue) and not is_dimmed(tab)
+  expect status(tab).ends_with(miss_clue) and not is_dimmed(tab)
   press(tab, "t")
   expect figures(tab) == ["1 tap", "19.9° off"]
 }

@@ -6,6 +6,7 @@ import ./player {
   blocks, chosen, click_at, color, drag, figures, is_iron, is_red, laid, marks, open, point_at,
   press, status,
 }
+import ./second_card { miss, missed_bars, missed_tab, parallel_bars, racked_bars }
 import ./rules/block { Cell }
 import ./rules/card { Card }
 import ./rules/game { Game }
@@ -13,11 +14,6 @@ import ./rules/saved_game { SavedGame, resume }
 import ./words { describe_mark, describe_piece, score_phrases }
 
 with test_tabs
-
-// These are on the second card.
-const miss = "1 down 2 down down t"
-const missed_bars: List<Text> = ["bar, north at A1, south at C1", "bar, north at A3, south at C3"]
-const racked_bars: List<Text> = ["bar, on the rack", "bar, on the rack"]
 
 test "a key in an old tab acts on the newer game" {
   set_time_limit(120s)
@@ -111,7 +107,7 @@ test "opening a card, choosing a block or playing another card disturbs no other
 test "another tab's tap brings its filings and its ring" {
   set_time_limit(120s)
   (first, second) = (open("/?card=2"), open("/?card=2"))
-  press(first, "1 down 2 down down")
+  press(first, parallel_bars)
   wait(1s)
   expect not is_iron(color(second, "#filings", 180, 360))
   press(first, "t")
@@ -216,8 +212,7 @@ test "any key or press acts as it would after a reload, even if the tab hasn't h
 
 test "a drag that another tab's move overtakes drops nothing" {
   set_time_limit(120s)
-  tab = open("/?card=2")
-  press(tab, miss)
+  tab = missed_tab()
   newer = tab.stored(:local, "game/2")
   press(tab, "shift+backspace")
   point_at(tab, 245, 545)
@@ -231,8 +226,7 @@ test "a drag that another tab's move overtakes drops nothing" {
 
 test "a win that the tab hasn't heard of shows as the best score at the next key" {
   set_time_limit(120s)
-  tab = open("/?card=2")
-  press(tab, miss)
+  tab = missed_tab()
   tab.store(:local, "game/2", none, is_heard: false)
   tab.store(:local, "scores", `{"fewest_taps":{"2":2}}`, is_heard: false)
   press(tab, "t")

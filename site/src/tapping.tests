@@ -1,10 +1,10 @@
 import test_tabs { css, wait }
-import ./player { blocks, click_at, color, drag, figures, is_iron, is_red, open, press, status }
+import ./player {
+  blocks, click_at, color, drag, figures, is_dimmed, is_iron, is_red, open, press, status,
+}
+import ./second_card { miss, miss_clue, missed_tab }
 
 with test_tabs
-
-// This lays the second card's bars on the right cells, but pointing the same way.
-const parallel_bars = "1 down 2 down down"
 
 test "the paper's edge, the button and the key all settle the filings over the player's poles" {
   set_time_limit(120s)
@@ -33,8 +33,7 @@ test "a swipe across the paper isn't a tap" {
 // A separate program gave this gap, and a ring on B2. That is at (300, 240), and the radius is 90.
 test "a miss shows the gap, and is circled on both sheets" {
   set_time_limit(120s)
-  tab = open("/?card=2")
-  press(tab, "{parallel_bars} t")
+  tab = missed_tab()
   wait(200ms)
   expect tab.texts(css("#gap")) == ["19.9° off"]
   expect tab.texts(css("#taps")) == ["1 tap"]
@@ -47,7 +46,7 @@ test "a miss shows the gap, and is circled on both sheets" {
 test "mending a miss wins and clears the ring, and reversing every pole still matches" {
   set_time_limit(120s)
   tab = open("/?card=2")
-  press(tab, "{parallel_bars} t 2 s")
+  press(tab, "{miss} 2 s")
   expect not tab.is_visible("Matched")
   press(tab, "t")
   wait(200ms)
@@ -79,18 +78,18 @@ test "a move dims the figure, dashes the ring and drops the clue, and a tap rene
   tab = open("/?card=4")
   press(tab, "2 down 1 r down right right right down t")
   wait(200ms)
-  expect tab.count(css(".gauge.stale")) == 0 and is_red(color(tab, "#hand", 328, 196))
+  expect not is_dimmed(tab) and is_red(color(tab, "#hand", 328, 196))
 
   press(tab, "2 f 1 backspace")
   wait(200ms)
-  expect tab.count(css(".gauge.stale")) == 1 and tab.texts(css("#gap")) == ["36.7° off"]
+  expect is_dimmed(tab) and tab.texts(css("#gap")) == ["36.7° off"]
   expect is_red(color(tab, "#hand", 330, 186)) and not is_red(color(tab, "#hand", 328, 196))
   expect status(tab) == "1 block to go. You can tap the paper at any time."
 
   press(tab, "t")
   wait(200ms)
   expect blocks(tab) == ["domino, on the rack", "hook, north at C1, south at A2"]
-  expect tab.count(css(".gauge.stale")) == 0 and tab.texts(css("#gap")) == ["18.0° off"]
+  expect not is_dimmed(tab) and tab.texts(css("#gap")) == ["18.0° off"]
   expect status(tab).ends_with("On the card, lines burst out of D3, so a pole belongs there.")
   for canvas in ["#card-marks", "#hand"] {
     expect is_red(color(tab, canvas, 270, 360)) and is_red(color(tab, canvas, 450, 360))
@@ -103,7 +102,7 @@ test "taps on an empty or unchanged tray stay out of the score, and a miss saves
   tab = open("/?card=2")
   press(tab, "t")
   expect tab.texts(css("#taps")) == ["0 taps"]
-  press(tab, "{parallel_bars} t 2 f s t")
+  press(tab, "{miss} 2 f s t")
   expect tab.texts(css("#taps")) == ["1 tap"] and tab.is_visible("Cards 0/12")
   press(tab, "2 s t")
   tab.click("Cards 1/12")
@@ -113,11 +112,11 @@ test "taps on an empty or unchanged tray stay out of the score, and a miss saves
 test "reversing every pole after a miss keeps its clue, and isn't another try" {
   set_time_limit(120s)
   tab = open("/?card=2")
-  press(tab, "{parallel_bars} t shift+s t")
+  press(tab, "{miss} shift+s t")
   expect tab.texts(css("#taps")) == ["1 tap"]
   press(tab, "shift+s")
-  expect tab.count(css(".gauge.stale")) == 0
-  expect status(tab).ends_with("On the card, A1 and A3 attract. Yours are alike, and repel.")
+  expect not is_dimmed(tab)
+  expect status(tab).ends_with(miss_clue)
 }
 
 test "with reduced motion, the filings settle at once" {
