@@ -1,5 +1,6 @@
-import test_tabs { css, role, wait }
-import ./player { click_at, color, drag, is_blue, is_iron, is_red, open }
+// The first screen, the help and the sound button.
+import test_tabs { css, role }
+import ./player { color, is_blue, is_iron, is_red, open }
 
 with test_tabs
 
@@ -38,21 +39,6 @@ test "sound stays off after a reload" {
   tab.click("Turn sound off")
   tab.reload()
   expect tab.is_visible("Turn sound on")
-}
-
-test "on a phone, the card and the controls are in sight together, and a card can be won" {
-  tab = open("/")
-  tab.resize(390, 760)
-  wait(200ms)
-  expect not tab.overflows_horizontally(css("html"))
-  toolbar = tab.bounding_box(css(".toolbar"))
-  expect toolbar.y + toolbar.height < 760.0
-  expect is_iron(color(tab, "#card", 300, 120))
-
-  drag(tab, (300, 545), (300, 240))
-  click_at(tab, 300, 240)
-  tab.tap("Tap the paper")
-  expect tab.is_visible("Matched")
 }
 
 test "random play breaks nothing" {

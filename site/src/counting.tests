@@ -1,3 +1,4 @@
+// The count of right poles, in the message after a miss.
 import test_tabs { BrowserTab, css }
 import ./player { blocks, figures, is_dimmed, marks, open, press, status }
 import ./second_card { miss_clue, missed_tab }

@@ -1,9 +1,9 @@
+// Choosing a card, by the list, by Next card or by its address, and the best scores.
 import test_tabs { css, wait }
-import ./player { blocks, color, is_iron, open, press }
+import ./player { blocks, color, first_answer, is_iron, open, press }
 
 with test_tabs
 
-const first_answer = "1 r down right t"
 const title = css(".card-side h2")
 
 test "a win leads on to the next card, and is remembered" {
@@ -81,15 +81,6 @@ test "the card on the table is listed as in progress, even if it can't be saved"
   press(tab, "1 down")
   tab.click("Cards 0/12")
   expect tab.texts(css(".thumbnail small"))[..2] == ["In progress, 0 taps", "Not matched yet"]
-}
-
-test "wins in two tabs are both kept" {
-  set_time_limit(120s)
-  (first, second) = (open("/?card=1"), open("/?card=2"))
-  press(second, "1 down 2 down down s")
-  press(first, first_answer)
-  press(second, "t")
-  expect first.is_visible("Cards 2/12") and second.is_visible("Cards 2/12")
 }
 
 test "a dealt card's address gives a friend the same blocks" {

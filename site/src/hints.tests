@@ -1,9 +1,10 @@
+// Hints, and what they cost.
 import test_tabs
 import ./player {
   blocks, chosen, figures, hold, is_dimmed, laid, letter_on_a1, marks, open, press, standing,
   status,
 }
-import ./second_card { bar, miss, missed_bars, racked, racked_bars }
+import ./second_card { bar, miss, missed_bars, racked }
 
 with test_tabs
 
@@ -133,31 +134,6 @@ test "by keyboard alone, a mark and seven hints win the last card" {
   expect marks(tab).is_empty() and figures(tab) == ["Best: 1 tap, 7 hints", "0 taps", "No tap yet"]
 }
 
-test "a saved game with a negative count of hints, or a mark outside the tray, opens afresh" {
-  set_time_limit(120s)
-  tab = open("/?card=2")
-  press(tab, "h")
-  tab.click("B2, no mark")
-  saved = tab.stored(:local, "game/2") else panic("the game wasn't saved")
-  for (was, now) in [(`"hints":1`, `"hints":-1`), (`"x":1,"y":1`, `"x":1,"y":3`)] {
-    tab.store(:local, "game/2", saved.replace(was, now))
-    tab.reload()
-    expect blocks(tab) == racked_bars and marks(tab).is_empty() and figures(tab)[0] == "0 taps"
-  }
-}
-
-test "with two tabs on one card, a mark or a hint is a move, unless there's nothing to mend" {
-  set_time_limit(120s)
-  (first, second) = (open("/?card=2"), open("/?card=2"))
-  press(first, "h")
-  press(second, "h")
-  second.click("B2, no mark")
-  press(first, "h")
-  expect status(first) == "Nothing to mend. Tap the paper." and second.is_enabled("Undo")
-  first.reload()
-  expect marks(first) == ["B2, marked north"] and figures(first)[0] == "0 taps, 2 hints"
-}
-
 test "a long press gives one hint, on H or on the button" {
   set_time_limit(120s)
   tab = open("/?card=12")
@@ -170,4 +146,19 @@ test "a long press gives one hint, on H or on the button" {
   tab.focus("Hint")
   hold(tab, "enter")
   expect figures(tab)[0] == "0 taps, 3 hints"
+}
+
+test "no key that's held down costs more than one hint, wherever the focus is" {
+  set_time_limit(120s)
+  tab = open("/?card=12")
+  tab.set_reduced_motion(true)
+  focus = each("Hint", "Tap the paper", "A1, no mark")
+  tab.focus(focus)
+  var hints = 0
+  for key in ["enter", "space", "h", "r", "f", "s", "1", "backspace", "escape", "h"] {
+    hold(tab, key)
+    if key == "h" or (focus == "Hint" and (key == "enter" or key == "space")) { hints += 1 }
+    expect figures(tab)[0]
+      == if hints == 0 { "0 taps" } else { "0 taps, {hints.with_noun("hint", "hints")}" }
+  }
 }

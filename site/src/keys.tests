@@ -1,5 +1,6 @@
+// Moving blocks by the keys and the buttons.
 import test_tabs { wait }
-import ./player { blocks, color, figures, hold, is_blue, is_red, open, press, status }
+import ./player { blocks, color, hold, is_blue, is_red, open, press, status }
 
 with test_tabs
 
@@ -55,21 +56,6 @@ test "keys do nothing without a block to act on" {
   tab = open("/")
   press(tab, "2 r down backspace ctrl+z")
   expect blocks(tab) == ["bar, on the rack"]
-}
-
-test "no key that's held down costs more than one hint, wherever the focus is" {
-  set_time_limit(120s)
-  tab = open("/?card=12")
-  tab.set_reduced_motion(true)
-  focus = each("Hint", "Tap the paper", "A1, no mark")
-  tab.focus(focus)
-  var hints = 0
-  for key in ["enter", "space", "h", "r", "f", "s", "1", "backspace", "escape", "h"] {
-    hold(tab, key)
-    if key == "h" or (focus == "Hint" and (key == "enter" or key == "space")) { hints += 1 }
-    expect figures(tab)[0]
-      == if hints == 0 { "0 taps" } else { "0 taps, {hints.with_noun("hint", "hints")}" }
-  }
 }
 
 // A domino lies in four ways, so eleven turns come to three.

@@ -1,5 +1,6 @@
+// What's in view on phones and in other windows.
 import test_tabs { BrowserTab, css, wait }
-import ./player { open, press, status }
+import ./player { click_at, color, drag, is_iron, open, press, status }
 import ./second_card { miss, miss_clue }
 
 with test_tabs
@@ -35,6 +36,21 @@ test "the stamp is on the card, and covers none of its cells" {
   stamp = tab.bounding_box(css(".stamp"))
   expect stamp.overlaps(tab.bounding_box(css(".target")))
   expect not stamp.overlaps(tab.bounding_box(css(".cells")))
+}
+
+test "on a phone, the card and the controls are in sight together, and a card can be won" {
+  tab = open("/")
+  tab.resize(390, 760)
+  wait(200ms)
+  expect not tab.overflows_horizontally(css("html"))
+  toolbar = tab.bounding_box(css(".toolbar"))
+  expect toolbar.y + toolbar.height < 760.0
+  expect is_iron(color(tab, "#card", 300, 120))
+
+  drag(tab, (300, 545), (300, 240))
+  click_at(tab, 300, 240)
+  tab.tap("Tap the paper")
+  expect tab.is_visible("Matched")
 }
 
 fn expect_all_in_view(tab: BrowserTab, size: (Int, Int)) {

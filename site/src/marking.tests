@@ -1,12 +1,10 @@
+// Pencil marks.
 import random
 import test_tabs { BrowserTab, TestColor, css, wait }
 import ./commands { carry_out, shortcuts_for }
 import ./picture/sheet { Vector, block_center, cell_center }
 import ./picture/sprite { Sprite }
-import ./player {
-  blocks, color, figures, is_dimmed, letter_on_a1, marks, open, point_at, press, standing,
-}
-import ./second_card { missed_bars }
+import ./player { blocks, color, letter_on_a1, marks, open, point_at, press, standing }
 import ./rules/card { Card }
 import ./rules/game { Game }
 
@@ -65,30 +63,6 @@ test "marks alone are saved, reversed and undone, and make a card in progress" {
   expect marks(tab).is_empty() and standing(tab, 2) == ["In progress, 0 taps"]
   tab.visit("/?card=2")
   expect marks(tab) == ["A1, marked south"]
-}
-
-// The page stored the second card's miss like this before there were hints or marks.
-const old_tray = `{"columns":3,"rows":3,"pieces":[`
-  + `{"block":{"shape":"bar","cells":[{"x":0,"y":0},{"x":1,"y":0},{"x":2,"y":0}],`
-  + `"north":{"x":0,"y":0},"south":{"x":2,"y":0}},"place":"in_tray"},`
-  + `{"block":{"shape":"bar","cells":[{"x":0,"y":2},{"x":1,"y":2},{"x":2,"y":2}],`
-  + `"north":{"x":0,"y":2},"south":{"x":2,"y":2}},"place":"in_tray"}]}`
-
-test "an old game and score still load, and marks leave that game's figure current" {
-  set_time_limit(120s)
-  tab = open("/?card=1")
-  tab.store(:local, "game/2", `{"tray":` + old_tray + `,"tapped":` + old_tray + `,"taps":1}`)
-  tab.store(:local, "scores", `{"fewest_taps":{"1":1}}`)
-  tab.reload()
-  expect figures(tab) == ["Best: 1 tap", "0 taps", "No tap yet"]
-  tab.visit("/?card=2")
-  expect blocks(tab) == missed_bars
-  for label in ["B2, no mark", "B2, marked north", "B2, marked south"] {
-    tab.click(label)
-    expect figures(tab) == ["1 tap", "19.9° off"] and not is_dimmed(tab)
-  }
-
-  expect marks(tab).is_empty()
 }
 
 const north_color = TestColor { r: 168, g: 38, b: 24, a: 255 }

@@ -1,6 +1,9 @@
 // Helpers with which the page tests play. Positions are in the drawings' own units.
 import test_tabs { BrowserTab, TestColor, css, open_blank_tab, wait }
 
+// These keys win the first card in one tap.
+pub const first_answer = "1 r down right t"
+
 pub fn open(address: Str) -> BrowserTab {
   tab = open_blank_tab()
   tab.set_frame_rate(20)

@@ -1,3 +1,4 @@
+// Moving blocks by the mouse or a finger.
 import test_tabs { css, wait }
 import ./player {
   blocks, chosen, click_at, color, drag, figures, is_red, open, point_at, press, status,

@@ -1,5 +1,8 @@
+// What one tab saves and brings back, also when the save is old or damaged, or storage is full.
 import test_tabs { BrowserTab, css, wait }
-import ./player { blocks, color, figures, is_dimmed, is_iron, is_red, open, press, status }
+import ./player {
+  blocks, color, figures, first_answer, is_dimmed, is_iron, is_red, marks, open, press, status,
+}
 import ./second_card { miss, miss_clue, missed_bars, missed_tab, racked_bars }
 
 with test_tabs
@@ -81,30 +84,34 @@ test "emptying the tray and reloading keeps the count" {
   expect figures(tab) == ["Best: 2 taps", "2 taps", "0.0° off"]
 }
 
-test "tabs on different cards each keep their own game, and a dealt card its best score" {
-  set_time_limit(120s)
-  first = open("/?card=small-1")
-  expect figures(first) == ["0 taps", "No tap yet"]
-  press(first, "4 f down 3 r s down")
-  half_done = blocks(first)
-  expect half_done[2..] == ["elbow, north at C2, south at D1", "tee, north at C1, south at B2"]
-  second = missed_tab()
-  first.reload()
-  second.reload()
-  expect blocks(first) == half_done and figures(first) == ["0 taps", "No tap yet"]
-  expect blocks(second) == missed_bars and figures(second) == ["1 tap", "19.9° off"]
+// The page stored the second card's miss like this before there were hints or marks.
+const old_tray = `{"columns":3,"rows":3,"pieces":[`
+  + `{"block":{"shape":"bar","cells":[{"x":0,"y":0},{"x":1,"y":0},{"x":2,"y":0}],`
+  + `"north":{"x":0,"y":0},"south":{"x":2,"y":0}},"place":"in_tray"},`
+  + `{"block":{"shape":"bar","cells":[{"x":0,"y":2},{"x":1,"y":2},{"x":2,"y":2}],`
+  + `"north":{"x":0,"y":2},"south":{"x":2,"y":2}},"place":"in_tray"}]}`
 
-  press(first, "1 r s down 2 down t")
-  expect figures(first) == ["Best: 1 tap", "1 tap", "0.0° off"]
-  first.reload()
-  second.reload()
-  expect figures(first) == ["Best: 1 tap", "0 taps", "No tap yet"] and blocks(second) == missed_bars
+test "an old game and score still load, and marks leave that game's figure current" {
+  set_time_limit(120s)
+  tab = open("/?card=1")
+  tab.store(:local, "game/2", `{"tray":` + old_tray + `,"tapped":` + old_tray + `,"taps":1}`)
+  tab.store(:local, "scores", `{"fewest_taps":{"1":1}}`)
+  tab.reload()
+  expect figures(tab) == ["Best: 1 tap", "0 taps", "No tap yet"]
+  tab.visit("/?card=2")
+  expect blocks(tab) == missed_bars
+  for label in ["B2, no mark", "B2, marked north", "B2, marked south"] {
+    tab.click(label)
+    expect figures(tab) == ["1 tap", "19.9° off"] and not is_dimmed(tab)
+  }
+
+  expect marks(tab).is_empty()
 }
 
 test "a damaged game opens afresh, and best scores are unaffected" {
   set_time_limit(120s)
   tab = open("/?card=1")
-  press(tab, "1 r down right t")
+  press(tab, first_answer)
   tab.visit("/?card=2")
   press(tab, miss)
   saved = tab.stored(:local, "game/2") else panic("the miss wasn't saved")
@@ -114,6 +121,19 @@ test "a damaged game opens afresh, and best scores are unaffected" {
     expect blocks(tab) == racked_bars and figures(tab) == ["0 taps", "No tap yet"]
     tab.click("Cards 1/12")
     expect tab.texts(css(".thumbnail small"))[..2] == ["Matched in 1 tap", "Not matched yet"]
+  }
+}
+
+test "a saved game with a negative count of hints, or a mark outside the tray, opens afresh" {
+  set_time_limit(120s)
+  tab = open("/?card=2")
+  press(tab, "h")
+  tab.click("B2, no mark")
+  saved = tab.stored(:local, "game/2") else panic("the game wasn't saved")
+  for (was, now) in [(`"hints":1`, `"hints":-1`), (`"x":1,"y":1`, `"x":1,"y":3`)] {
+    tab.store(:local, "game/2", saved.replace(was, now))
+    tab.reload()
+    expect blocks(tab) == racked_bars and marks(tab).is_empty() and figures(tab)[0] == "0 taps"
   }
 }
 
@@ -140,4 +160,19 @@ test "if the browser can't save, play goes on, and a win still ends the saved ga
   expect blocks(tab) == missed_bars and figures(tab) == ["1 tap", "19.9° off"]
   press(tab, "2 s t")
   expect tab.is_visible("Next card") and tab.stored(:local, "game/2") is none
+}
+
+test "moves that couldn't be saved aren't thrown back to the last save" {
+  set_time_limit(120s)
+  tab = open("/?card=2")
+  press(tab, "1 down")
+  tab.set_storage_full(true)
+  press(tab, "2 down down t")
+  tab.hide()
+  tab.show()
+  tab.store(:local, "game/3", "another card's game")
+  expect blocks(tab) == missed_bars and figures(tab) == ["1 tap", "19.9° off"]
+  expect tab.is_enabled("Undo")
+  press(tab, "2 s t")
+  expect tab.is_visible("Matched") and figures(tab)[1..] == ["2 taps", "0.0° off"]
 }

@@ -1,10 +1,10 @@
-// One card, played in two tabs.
+// Playing in two tabs.
 import random
 import test_tabs { BrowserTab, css, wait }
 import ./commands { Command, applies, carry_out }
 import ./player {
-  blocks, chosen, click_at, color, drag, figures, is_iron, is_red, laid, marks, open, point_at,
-  press, status,
+  blocks, chosen, click_at, color, drag, figures, first_answer, is_iron, is_red, laid, marks, open,
+  point_at, press, status,
 }
 import ./second_card { miss, missed_bars, missed_tab, parallel_bars, racked_bars }
 import ./rules/block { Cell }
@@ -72,28 +72,13 @@ test "after a win in one tab, the other starts afresh, and the winner goes on sh
   expect blocks(first) == [missed_bars[0], racked_bars[1]]
 }
 
-test "moves that couldn't be saved aren't thrown back to the last save" {
-  set_time_limit(120s)
-  tab = open("/?card=2")
-  press(tab, "1 down")
-  tab.set_storage_full(true)
-  press(tab, "2 down down t")
-  tab.hide()
-  tab.show()
-  tab.store(:local, "game/3", "another card's game")
-  expect blocks(tab) == missed_bars and figures(tab) == ["1 tap", "19.9° off"]
-  expect tab.is_enabled("Undo")
-  press(tab, "2 s t")
-  expect tab.is_visible("Matched") and figures(tab)[1..] == ["2 taps", "0.0° off"]
-}
-
 test "opening a card, choosing a block or playing another card disturbs no other tab" {
   set_time_limit(120s)
   first = open("/?card=2")
   press(first, "1 down 2 down up")
   second = open("/?card=2")
   press(second, "2 1 escape 1")
-  press(open("/?card=1"), "1 r down right t")
+  press(open("/?card=1"), first_answer)
   press(first, "s")
   expect blocks(first)[1] == "bar, held above the tray" and first.is_enabled("Undo")
 
@@ -101,6 +86,47 @@ test "opening a card, choosing a block or playing another card disturbs no other
   press(second, "2")
   press(first, "1")
   expect chosen(second) == [racked_bars[1]]
+}
+
+test "with two tabs on one card, a mark or a hint is a move, unless there's nothing to mend" {
+  set_time_limit(120s)
+  (first, second) = (open("/?card=2"), open("/?card=2"))
+  press(first, "h")
+  press(second, "h")
+  second.click("B2, no mark")
+  press(first, "h")
+  expect status(first) == "Nothing to mend. Tap the paper." and second.is_enabled("Undo")
+  first.reload()
+  expect marks(first) == ["B2, marked north"] and figures(first)[0] == "0 taps, 2 hints"
+}
+
+test "tabs on different cards each keep their own game, and a dealt card its best score" {
+  set_time_limit(120s)
+  first = open("/?card=small-1")
+  expect figures(first) == ["0 taps", "No tap yet"]
+  press(first, "4 f down 3 r s down")
+  half_done = blocks(first)
+  expect half_done[2..] == ["elbow, north at C2, south at D1", "tee, north at C1, south at B2"]
+  second = missed_tab()
+  first.reload()
+  second.reload()
+  expect blocks(first) == half_done and figures(first) == ["0 taps", "No tap yet"]
+  expect blocks(second) == missed_bars and figures(second) == ["1 tap", "19.9° off"]
+
+  press(first, "1 r s down 2 down t")
+  expect figures(first) == ["Best: 1 tap", "1 tap", "0.0° off"]
+  first.reload()
+  second.reload()
+  expect figures(first) == ["Best: 1 tap", "0 taps", "No tap yet"] and blocks(second) == missed_bars
+}
+
+test "wins in two tabs are both kept" {
+  set_time_limit(120s)
+  (first, second) = (open("/?card=1"), open("/?card=2"))
+  press(second, "1 down 2 down down s")
+  press(first, first_answer)
+  press(second, "t")
+  expect first.is_visible("Cards 2/12") and second.is_visible("Cards 2/12")
 }
 
 // The tap is all that changes here.

@@ -1,3 +1,4 @@
+// Tapping the paper, and the filings, the figure and the ring that follow.
 import test_tabs { css, wait }
 import ./player {
   blocks, click_at, color, drag, figures, is_dimmed, is_iron, is_red, open, press, status,
