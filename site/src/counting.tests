@@ -1,11 +1,9 @@
 // The count of right poles, in the message after a miss.
 import test_tabs { BrowserTab, css }
-import ./player { blocks, figures, is_dimmed, marks, open, press, status }
+import ./player { blocks, figures, is_dimmed, marks, open, press, ring, status }
 import ./second_card { miss_clue, missed_tab }
 
 with test_tabs
-
-const ring = "The ring marks the biggest difference."
 
 fn expect_miss(tab: BrowserTab, gap: Str, count: Str) {
   expect tab.texts(css("#gap")) == ["{gap} off"] and not is_dimmed(tab)

@@ -1,12 +1,13 @@
 // What's in view on phones and in other windows.
 import test_tabs { BrowserTab, css, wait }
-import ./player { click_at, color, drag, is_iron, open, press, status }
+import ./player { click_at, color, drag, figures, is_iron, open, press, ring, status }
 import ./second_card { miss, miss_clue }
 
 with test_tabs
 
-const short_phones: List<(Int, Int)> = [(360, 640), (375, 667), (390, 664)]
-const sizes: List<(Int, Int)> = [(844, 390), (390, 800), (1280, 800)] + short_phones
+const sizes: List<(Int, Int)> = [
+  (360, 640), (375, 667), (390, 664), (390, 800), (844, 390), (1280, 800),
+]
 
 fn open_at(address: Str, size: (Int, Int)) -> BrowserTab {
   tab = open(address)
@@ -79,15 +80,6 @@ test "the whole game is in view without scrolling, from the first tap to the win
   expect tab.is_visible("Next card")
 }
 
-test "a miss's whole message is in view, with its count of poles" {
-  set_time_limit(120s)
-  size = each(sizes)
-  tab = open_at("/?card=12", size)
-  press(tab, "h h h t h t")
-  expect status(tab).starts_with("8 of 14 poles are right.")
-  expect_all_in_view(tab, size)
-}
-
 // One line of a score is about 15 pixels high.
 fn expect_unbroken(tab: BrowserTab, selector: Str, phrases: List<Text>) {
   expect tab.texts(css("{selector} .phrase")) == phrases
@@ -118,48 +110,57 @@ test "on an upright phone, each number of a score is on the same line as its nou
 // The paper is 600 units across, and the twelfth card's cells, which are the smallest, are 76.8.
 fn cell_width(tab: BrowserTab) -> F64 { tab.bounding_box(css(".bench")).width * 76.8 / 600.0 }
 
-test "on a short phone, a miss's whole message is in view with the rest of the game" {
-  set_time_limit(120s)
-  size = each(short_phones)
-  tab = open_at("/?card=12", size)
-  press(tab, "h h h t")
-  expect tab.texts(css("#gap")) == ["25.6° off"]
-  expect status(tab)
-    == "6 of 14 poles are right. The ring marks the biggest difference. "
-      + "On the card, lines burst out of E3, so a pole belongs there."
-  expect_all_in_view(tab, size)
-  expect cell_width(tab) >= 28.0
-
-  tab.visit("/?card=2")
-  press(tab, miss)
-  expect tab.texts(css("#gap")) == ["19.9° off"]
-  expect status(tab)
-    == "2 of 4 poles are right. The ring marks the biggest difference. " + miss_clue
-  expect_all_in_view(tab, size)
+// These heights lie on both sides of each one at which the layout changes.
+fn upright_phones() -> List<(Int, Int)> {
+  heights = [640, 664, 667, 690, 719, 720, 750, 784, 844]
+  [360, 375, 390].flat_map(width => heights.map(height => (width, height)))
 }
 
-// These cards have the longest titles, a best score goes under them, and the horseshoe's hint makes
-// the longest message.
-test "on an upright phone of any height from 640, the longest message fits, and cells stay large" {
-  set_time_limit(240s)
-  tab = open_at("/?card=1", (360, 640))
-  tab.store(
-    :local,
-    "scores",
-    `{"with_hints":{"9":{"taps":12,"hints":5},"12":{"taps":12,"hints":7}}}`,
-  )
-  tab.visit("/?card={each(9, 12)}")
-  press(tab, "h h h h t ctrl+z h")
-  expect tab.is_visible(css("#best"))
-  expect status(tab).starts_with("Hint:") and status(tab).contains("poles are right")
-  for width in [360, 375, 390] {
-    for height in [640, 664, 667, 690, 719, 720, 750, 784, 844] {
-      tab.resize(width, height)
-      expect_all_in_view(tab, (width, height))
-      expect cell_width(tab) >= 28.0
-      buttons = tab.bounding_boxes(css(".toolbar button"))
-      expect buttons.all(button => button.width >= 24.0 and button.height >= 44.0)
-      expect not tab.overflows_horizontally(css(".toolbar button"))
+type Miss = two_bars | three_hints | four_hints | longest(card: Int)
+
+fn open_at_miss(which: Miss) -> BrowserTab {
+  tab = open_at("/?card=12", sizes[0])
+  match which {
+    :two_bars => {
+      tab.visit("/?card=2")
+      press(tab, miss)
+      expect figures(tab) == ["1 tap", "19.9° off"]
+      expect status(tab) == "2 of 4 poles are right. {ring} {miss_clue}"
     }
+    :three_hints => {
+      press(tab, "h h h t")
+      expect figures(tab) == ["1 tap, 3 hints", "25.6° off"]
+      clue = "On the card, lines burst out of E3, so a pole belongs there."
+      expect status(tab) == "6 of 14 poles are right. {ring} {clue}"
+    }
+    :four_hints => {
+      press(tab, "h h h t h t")
+      expect status(tab).starts_with("8 of 14 poles are right.")
+    }
+    :longest(card) => {
+      best = `{"with_hints":{"9":{"taps":12,"hints":5},"12":{"taps":12,"hints":7}}}`
+      tab.store(:local, "scores", best)
+      tab.visit("/?card={card}")
+      press(tab, "h h h h t ctrl+z h")
+      expect tab.is_visible(css("#best"))
+      expect status(tab).starts_with("Hint:") and status(tab).contains("poles are right")
+    }
+  }
+
+  tab
+}
+
+// Cards 9 and 12 have the longest titles, a best score goes under them, and the horseshoe's hint
+// makes the longest message.
+test "a miss's whole message is in view at every size, and the cells and buttons stay large" {
+  set_time_limit(120s)
+  tab = open_at_miss(each(Miss.two_bars, :three_hints, :four_hints, :longest(9), :longest(12)))
+  for size in Set.of(sizes + upright_phones()) {
+    tab.resize(size.0, size.1)
+    expect_all_in_view(tab, size)
+    expect cell_width(tab) >= 28.0
+    buttons = tab.bounding_boxes(css(".toolbar button"))
+    expect buttons.all(button => button.width >= 24.0 and button.height >= 44.0)
+    expect not tab.overflows_horizontally(css(".toolbar button"))
   }
 }

@@ -4,6 +4,9 @@ import test_tabs { BrowserTab, TestColor, css, open_blank_tab, wait }
 // These keys win the first card in one tap.
 pub const first_answer = "1 r down right t"
 
+// Every miss says this, between its count of right poles and its clue.
+pub const ring = "The ring marks the biggest difference."
+
 pub fn open(address: Str) -> BrowserTab {
   tab = open_blank_tab()
   tab.set_frame_rate(20)
