@@ -1,6 +1,7 @@
 // Choosing a card, by the list, by Next card or by its address, and the best scores.
 import test_tabs { css, wait }
-import ./player { blocks, color, first_answer, is_iron, open, press }
+import ./player { blocks, color, figures, first_answer, is_iron, open, press }
+import ./second_card { miss }
 
 with test_tabs
 
@@ -22,6 +23,15 @@ test "a win leads on to the next card, and is remembered" {
   expect tab.texts(title) == ["Arches Card 2 of 12"]
   tab.click("Cards 1/12")
   expect tab.texts(css(".thumbnail small"))[..2] == ["Matched in 2 taps", "Not matched yet"]
+}
+
+test "the last lesson leads on to a large deal, and a deal to another of its size" {
+  (card, keys, size) = each(("12", "h h h h h h h t", "large"), ("small-1", "h h h h t", "small"))
+  tab = open("/?card={card}")
+  press(tab, keys)
+  tab.click("Next card")
+  expect tab.address().starts_with("/?card={size}-")
+  expect tab.is_visible("A {size} card") and figures(tab) == ["0 taps", "No tap yet"]
 }
 
 test "a won card can be played again for a better score" {
@@ -74,6 +84,17 @@ test "the list follows another tab's progress, and shows it beside a best score"
   expect list.texts(standing) == ["Matched in 1 tap", "In progress, 1 tap"]
 }
 
+test "the list goes on showing a card's progress when Back takes it off the table" {
+  tab = open("/?card=1")
+  tab.click("Cards 0/12")
+  tab.click(css(".thumbnail", showing: "Arches"))
+  press(tab, miss)
+  tab.click("Cards 0/12")
+  tab.back()
+  expect tab.texts(title) == ["One bar Card 1 of 12"]
+  expect tab.texts(css(".thumbnail small"))[..2] == ["Not matched yet", "In progress, 1 tap"]
+}
+
 test "the card on the table is listed as in progress, even if it can't be saved" {
   set_time_limit(120s)
   tab = open("/")
@@ -90,6 +111,17 @@ test "a dealt card's address gives a friend the same blocks" {
   tab.click("Deal a large card")
   expect tab.address().starts_with("/?card=large-") and blocks(tab).size >= 6
   expect blocks(open(tab.address())) == blocks(tab)
+}
+
+test "an address loses its leading zeros, and the largest deal opens" {
+  tab = open("/?card=007")
+  expect tab.texts(title) == ["Elbow room Card 7 of 12"] and tab.address() == "/?card=7"
+  tab.visit("/?card=medium-0042")
+  expect tab.texts(title) == ["Deal 42 A medium card"] and tab.address() == "/?card=medium-42"
+  tab.visit("/?card=large-4294967295")
+  expect tab.address() == "/?card=large-4294967295"
+  shapes = ["domino", "elbow", "hook", "horseshoe", "boot", "corner"]
+  expect blocks(tab) == shapes.map(shape => "{shape}, on the rack")
 }
 
 test "a bad address and damaged scores give the first card" {

@@ -74,6 +74,16 @@ test "a held block is turned by a press on it, even where it hangs over the rack
   expect blocks(tab)[1] == "bar, north at C3, south at A3"
 }
 
+test "a click on the bare end of the rack lets a held block go, and isn't a tap" {
+  tab = open("/?card=3")
+  press(tab, "1 down 2 down up")
+  expect blocks(tab)[1] == "domino, held above the tray"
+  click_at(tab, 20, 545)
+  expect blocks(tab) == ["domino, north at A1, south at B1", "domino, on the rack"]
+  expect chosen(tab).is_empty() and figures(tab) == ["0 taps", "No tap yet"]
+  expect status(tab) == "1 block to go. You can tap the paper at any time."
+}
+
 // A pole's mark is a disc of one color, 65 across. These lines go down through the two marks.
 test "a bar that's held over the top wall shows all of both marks, and a press takes it there" {
   set_time_limit(120s)

@@ -1,7 +1,8 @@
 // What one tab saves and brings back, also when the save is old or damaged, or storage is full.
 import test_tabs { BrowserTab, css, wait }
 import ./player {
-  blocks, color, figures, first_answer, is_dimmed, is_iron, is_red, marks, open, press, status,
+  blocks, color, figures, first_answer, is_dimmed, is_iron, is_red, laid, marks, open, press,
+  status,
 }
 import ./second_card { miss, miss_clue, missed_bars, missed_tab, racked_bars }
 
@@ -175,4 +176,16 @@ test "moves that couldn't be saved aren't thrown back to the last save" {
   expect tab.is_enabled("Undo")
   press(tab, "2 s t")
   expect tab.is_visible("Matched") and figures(tab)[1..] == ["2 taps", "0.0° off"]
+}
+
+test "moves that couldn't be saved are saved with the next one that can be" {
+  tab = open("/?card=5")
+  press(tab, "1 down")
+  tab.set_storage_full(true)
+  press(tab, "h t")
+  tab.set_storage_full(false)
+  tab.click("B2, no mark")
+  tab.reload()
+  expect laid(tab) == ["hook, north at C1, south at A2"] and marks(tab) == ["B2, marked north"]
+  expect figures(tab) == ["1 tap, 1 hint", "30.8° off"]
 }

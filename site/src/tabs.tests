@@ -72,6 +72,20 @@ test "after a win in one tab, the other starts afresh, and the winner goes on sh
   expect blocks(first) == [missed_bars[0], racked_bars[1]]
 }
 
+test "another tab's save replaces the moves that this one couldn't save" {
+  (first, second) = (open("/?card=4"), open("/?card=4"))
+  press(first, "1 down")
+  first.set_storage_full(true)
+  press(first, "down t")
+  expect laid(first) == ["domino, north at A2, south at B2"]
+  expect figures(first) == ["1 tap", "34.0° off"]
+  expect laid(second) == ["domino, north at A1, south at B1"] and figures(second)[0] == "0 taps"
+  first.set_storage_full(false)
+  press(second, "1 right")
+  expect laid(first) == ["domino, north at B1, south at C1"]
+  expect figures(first) == ["0 taps", "No tap yet"] and first.is_disabled("Undo")
+}
+
 test "opening a card, choosing a block or playing another card disturbs no other tab" {
   set_time_limit(120s)
   first = open("/?card=2")

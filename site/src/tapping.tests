@@ -3,7 +3,7 @@ import test_tabs { css, wait }
 import ./player {
   blocks, click_at, color, drag, figures, is_dimmed, is_iron, is_red, open, press, status,
 }
-import ./second_card { miss, miss_clue, missed_tab }
+import ./second_card { bar, miss, miss_clue, missed_tab }
 
 with test_tabs
 
@@ -58,6 +58,19 @@ test "mending a miss wins and clears the ring, and reversing every pole still ma
   tab.click("Reverse every pole")
   expect blocks(tab) == ["bar, north at C1, south at A1", "bar, north at A3, south at C3"]
   expect tab.texts(css("#gap")) == ["0.0° off"] and tab.texts(css("#taps")) == ["2 taps"]
+}
+
+test "another packing wins, and a miss after that takes nothing from the win" {
+  tab = open("/?card=2")
+  press(tab, "1 r down 2 r s down right t")
+  expect blocks(tab) == [bar("A1", "A3"), bar("C3", "C1")]
+  expect figures(tab) == ["Best: 1 tap", "1 tap", "0.0° off"]
+  expect status(tab)
+    == "The filings match! The card was made from a different packing, but any that matches wins."
+  press(tab, "1 s t")
+  expect figures(tab) == ["Best: 1 tap", "1 tap", "19.9° off"]
+  expect status(tab).starts_with("2 of 4 poles are right.")
+  expect tab.is_visible("Matched") and tab.is_visible("Next card") and tab.is_disabled("Hint")
 }
 
 // The domino is right, and the hook needs flipping. A separate program gave this gap and ring.
