@@ -58,6 +58,6 @@ test "sound stays off after a reload" {
 }
 
 test "random play breaks nothing" {
-  set_time_limit(180s)
+  set_time_limit(180s)  // Its random steps reload the page and open dialogs.
   open("/?card=8").run_random_steps(40)
 }

@@ -28,7 +28,7 @@ fn carry(tab: BrowserTab, from: (F64, F64), to: (F64, F64), keys: Str) {
 type Ending = refused | escape | interrupted
 
 test "a drag that's refused or called off changes no block, and leaves nothing to undo" {
-  set_time_limit(120s)
+  set_time_limit(120s)  // Each run makes seven drags.
   tab = open("/?card=4")
   from = each(in_tray, on_rack)
   if from == in_tray { press(tab, "2 down") }
@@ -49,7 +49,6 @@ test "a drag that's refused or called off changes no block, and leaves nothing t
 }
 
 test "a block is dropped as it was twisted, and one undo takes back the whole drag" {
-  set_time_limit(120s)
   tab = open("/?card=4")
   press(tab, "2 down")
   before = blocks(tab)

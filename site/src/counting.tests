@@ -11,7 +11,6 @@ fn expect_miss(tab: BrowserTab, gap: Str, count: Str) {
 }
 
 test "a move drops the count of poles, undo and a reload keep it, and a win has none" {
-  set_time_limit(120s)
   message = "2 of 4 poles are right. {ring} {miss_clue}"
   tab = missed_tab()
   expect status(tab) == message and figures(tab) == ["1 tap", "19.9° off"]
@@ -28,7 +27,6 @@ test "a move drops the count of poles, undo and a reload keep it, and a win has 
 }
 
 test "no poles are right, and one pole is" {
-  set_time_limit(120s)
   tab = open("/?card=1")
   press(tab, "1 down t")
   expect blocks(tab) == ["bar, north at A1, south at C1"]
@@ -41,7 +39,6 @@ test "no poles are right, and one pole is" {
 }
 
 test "poles count on a block that no solution has, and a pencil mark doesn't" {
-  set_time_limit(120s)
   tab = open("/?card=5")
   press(tab, "1 s down down t")
   expect blocks(tab)[0] == "domino, north at B2, south at A2"
@@ -52,7 +49,6 @@ test "poles count on a block that no solution has, and a pencil mark doesn't" {
 }
 
 test "there's no count of poles for an empty tray, or while a block is held" {
-  set_time_limit(120s)
   tab = open("/?card=2")
   press(tab, "t")
   expect figures(tab) == ["0 taps", "No field"]
@@ -68,7 +64,6 @@ test "there's no count of poles for an empty tray, or while a block is held" {
 }
 
 test "the count of poles follows a hint that brings back the last tap's tray" {
-  set_time_limit(120s)
   tab = open("/?card=2")
   press(tab, "h t 1 backspace h")
   expect figures(tab)[0] == "1 tap, 2 hints"
@@ -78,7 +73,6 @@ test "the count of poles follows a hint that brings back the last tap's tray" {
 }
 
 test "a correct block raises the count of poles, even when it makes the figure worse" {
-  set_time_limit(120s)
   tab = open("/?card=12")
   press(tab, "h h h t")
   expect_miss(tab, "25.6°", "6 of 14 poles are right.")
@@ -89,7 +83,6 @@ test "a correct block raises the count of poles, even when it makes the figure w
 }
 
 test "swapping one block's poles costs two, and reversing every pole costs none" {
-  set_time_limit(120s)
   tab = open("/?card=12")
   for keys in ["h h h h h h h s t", "shift+s", "t"] {
     press(tab, keys)

@@ -8,7 +8,6 @@ with test_tabs
 const title = css(".card-side h2")
 
 test "a win leads on to the next card, and is remembered" {
-  set_time_limit(120s)
   tab = open("/")
   expect not tab.is_visible("Next card")
   press(tab, "1 r down t 1 right t")
@@ -35,7 +34,6 @@ test "the last lesson leads on to a large deal, and a deal to another of its siz
 }
 
 test "a won card can be played again for a better score" {
-  set_time_limit(120s)
   tab = open("/")
   press(tab, "1 r down t 1 right t")
   tab.click("Cards 1/12")
@@ -48,7 +46,6 @@ test "a won card can be played again for a better score" {
 }
 
 test "a score that was saved earlier shows beside its card's title, dealt or not" {
-  set_time_limit(120s)
   tab = open("/?card=small-2")
   tab.store(:local, "scores", `{"fewest_taps":{"2":3,"small-1":1}}`)
   expect tab.texts(title) == ["Deal 2 A small card"]
@@ -59,7 +56,6 @@ test "a score that was saved earlier shows beside its card's title, dealt or not
 }
 
 test "looking through the cards doesn't disturb a game" {
-  set_time_limit(120s)
   tab = open("/")
   press(tab, "1 down")
   tab.click("Cards 0/12")
@@ -69,7 +65,6 @@ test "looking through the cards doesn't disturb a game" {
 }
 
 test "the list follows another tab's progress, and shows it beside a best score" {
-  set_time_limit(120s)
   (list, other) = (open("/?card=2"), open("/?card=1"))
   list.click("Cards 0/12")
   standing = css(".thumbnail:first-child small")
@@ -96,7 +91,6 @@ test "the list goes on showing a card's progress when Back takes it off the tabl
 }
 
 test "the card on the table is listed as in progress, even if it can't be saved" {
-  set_time_limit(120s)
   tab = open("/")
   tab.set_storage_full(true)
   press(tab, "1 down")
@@ -105,7 +99,6 @@ test "the card on the table is listed as in progress, even if it can't be saved"
 }
 
 test "a dealt card's address gives a friend the same blocks" {
-  set_time_limit(120s)
   tab = open("/")
   tab.click("Cards 0/12")
   tab.click("Deal a large card")
@@ -125,7 +118,6 @@ test "an address loses its leading zeros, and the largest deal opens" {
 }
 
 test "a bad address and damaged scores give the first card" {
-  set_time_limit(120s)
   tab = open("/?card=3")
   tab.store(:local, "scores", "[nonsense")
   tab.visit("/?card=99")
@@ -133,7 +125,6 @@ test "a bad address and damaged scores give the first card" {
 }
 
 test "matching the last of the course's cards is announced" {
-  set_time_limit(120s)
   tab = open("/")
   others = List.filled_by(11, index => `"` + "{index + 2}" + `":1`).join(",")
   tab.store(:local, "scores", `{"fewest_taps":{` + others + `}}`)

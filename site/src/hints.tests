@@ -9,7 +9,6 @@ import ./second_card { bar, miss, missed_bars, racked }
 with test_tabs
 
 test "hints lead to a win, and any win without them is better" {
-  set_time_limit(120s)
   tab = open("/?card=2")
   press(tab, "h")
   expect blocks(tab) == [bar("A1", "C1"), racked] and chosen(tab) == [bar("A1", "C1")]
@@ -32,7 +31,6 @@ test "hints lead to a win, and any win without them is better" {
 }
 
 test "a hint builds on a packing other than the one that the card was made from" {
-  set_time_limit(120s)
   tab = open("/?card=2")
   press(tab, "1 r s down h")
   expect blocks(tab) == [bar("A3", "A1"), bar("C1", "C3")]
@@ -46,7 +44,6 @@ test "a hint builds on a packing other than the one that the card was made from"
 }
 
 test "a hint stays counted through undo, emptying the tray and a reload" {
-  set_time_limit(120s)
   tab = open("/?card=2")
   press(tab, "{miss} h")
   expect blocks(tab) == [bar("C1", "A1"), bar("A3", "C3")] and is_dimmed(tab)
@@ -62,7 +59,6 @@ test "a hint stays counted through undo, emptying the tray and a reload" {
 }
 
 test "an undone hint alone keeps a card in progress, and counts in its win" {
-  set_time_limit(120s)
   tab = open("/?card=2")
   press(tab, "h ctrl+z")
   tab.visit("/?card=1")
@@ -73,7 +69,6 @@ test "an undone hint alone keeps a card in progress, and counts in its win" {
 }
 
 test "a hint that brings back the last tap's tray keeps its clue" {
-  set_time_limit(120s)
   tab = open("/?card=2")
   press(tab, "h t")
   clue = status(tab)
@@ -82,7 +77,6 @@ test "a hint that brings back the last tap's tray keeps its clue" {
 }
 
 test "a block in a hint's way goes to the rack, and one undo brings it back" {
-  set_time_limit(120s)
   tab = open("/?card=5")
   (elbow, hook) = ("elbow, north at B3, south at C2", "hook, north at C1, south at A2")
   press(tab, "1 down 2 f r r down down h")
@@ -95,7 +89,6 @@ test "a block in a hint's way goes to the rack, and one undo brings it back" {
 }
 
 test "a hint follows a mark, unless a laid block says otherwise" {
-  set_time_limit(120s)
   tab = open("/?card=2")
   for label in ["A1, no mark", "A1, marked north"] { tab.click(label) }
   expect letter_on_a1(tab, "#card-marks") == "S" and letter_on_a1(tab, "#hand") == "S"
@@ -115,7 +108,6 @@ test "a hint follows a mark, unless a laid block says otherwise" {
 }
 
 test "by keyboard alone, a mark and seven hints win the last card" {
-  set_time_limit(120s)
   tab = open("/?card=12")
   press(tab, "tab tab tab tab right right right down down down down enter")
   expect marks(tab) == ["D5, marked north"]
@@ -135,7 +127,6 @@ test "by keyboard alone, a mark and seven hints win the last card" {
 }
 
 test "a long press gives one hint, on H or on the button" {
-  set_time_limit(120s)
   tab = open("/?card=12")
   hold(tab, "h")
   expect figures(tab)[0] == "0 taps, 1 hint" and laid(tab) == ["tee, north at C1, south at B2"]
@@ -149,7 +140,7 @@ test "a long press gives one hint, on H or on the button" {
 }
 
 test "no key that's held down costs more than one hint, wherever the focus is" {
-  set_time_limit(120s)
+  set_time_limit(120s)  // Each run presses keys 110 times.
   tab = open("/?card=12")
   tab.set_reduced_motion(true)
   focus = each("Hint", "Tap the paper", "A1, no mark")

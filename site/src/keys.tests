@@ -60,7 +60,6 @@ test "keys do nothing without a block to act on" {
 
 // A domino lies in four ways, so eleven turns come to three.
 test "the other keys repeat" {
-  set_time_limit(120s)
   tab = open("/?card=3")
   press(tab, "1 down")
   hold(tab, "right")

@@ -19,7 +19,6 @@ fn open_at(address: Str, size: (Int, Int)) -> BrowserTab {
 
 // Column B's letter is centered on x = 185.
 test "on an upright phone, the card's capitals are at least 8 pixels high" {
-  set_time_limit(120s)
   tab = open_at("/?card=12", (390, 800))
   middle = 185.0 * tab.bounding_box(css("#card")).width / 600.0
   inked_rows = List.filled_by(14, y => [-3.0, -2.0, -1.0].any(x => {
@@ -31,7 +30,6 @@ test "on an upright phone, the card's capitals are at least 8 pixels high" {
 }
 
 test "the stamp is on the card, and covers none of its cells" {
-  set_time_limit(120s)
   tab = open_at("/?card=12", each(sizes))
   press(tab, "h h h h h h h t")
   stamp = tab.bounding_box(css(".stamp"))
@@ -69,7 +67,6 @@ fn expect_all_in_view(tab: BrowserTab, size: (Int, Int)) {
 
 // The third message is the longest kind, since it has both a hint and a clue.
 test "the whole game is in view without scrolling, from the first tap to the win" {
-  set_time_limit(120s)
   size = each(sizes)
   tab = open_at("/?card=12", size)
   for keys in ["t", "h t", "ctrl+z h", "h h h h h h", "t"] {
@@ -87,7 +84,7 @@ fn expect_unbroken(tab: BrowserTab, selector: Str, phrases: List<Text>) {
 }
 
 test "on an upright phone, each number of a score is on the same line as its noun" {
-  set_time_limit(120s)
+  set_time_limit(120s)  // It plays the largest card three times.
   tab = open_at("/?card=12", (390, 800))
   press(tab, "h h h h h h h s t")
   expect tab.texts(css("#gap")) == ["13.3° off"]
@@ -153,7 +150,7 @@ fn open_at_miss(which: Miss) -> BrowserTab {
 // Cards 9 and 12 have the longest titles, a best score goes under them, and the horseshoe's hint
 // makes the longest message.
 test "a miss's whole message is in view at every size, and the cells and buttons stay large" {
-  set_time_limit(120s)
+  set_time_limit(120s)  // Each run paints the page at 30 sizes.
   tab = open_at_miss(each(Miss.two_bars, :three_hints, :four_hints, :longest(9), :longest(12)))
   for size in Set.of(sizes + upright_phones()) {
     tab.resize(size.0, size.1)

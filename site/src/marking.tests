@@ -11,7 +11,7 @@ import ./rules/game { Game }
 with test_tabs
 
 test "a mark shows on card and paper, over a block, and clear of its cell's middle" {
-  set_time_limit(120s)
+  set_time_limit(120s)  // It reads over 200 pixels, one at a time.
   tab = open("/?card=2")
   press(tab, "1 down escape")
   for (label, letter) in [("no mark", "N"), ("marked north", "S"), ("marked south", "")] {
@@ -24,7 +24,6 @@ test "a mark shows on card and paper, over a block, and clear of its cell's midd
 
 // The twelfth card's cells are 76.8 across, and start at (69.6, 48).
 test "a press marks the cell that's drawn under it, and one outside the cells marks none" {
-  set_time_limit(120s)
   tab = open("/?card=12")
   tab.resize(each(1280, 390), 800)
   scale = tab.bounding_box(css(".target")).width / 600.0
@@ -38,7 +37,6 @@ test "a press marks the cell that's drawn under it, and one outside the cells ma
 }
 
 test "the arrows stay with the card while it has the focus, until a block's number is pressed" {
-  set_time_limit(120s)
   tab = open("/?card=2")
   press(tab, "1 down tab tab tab tab up left down right space")
   expect marks(tab) == ["B2, marked north"] and blocks(tab)[0] == "bar, north at A1, south at C1"
@@ -55,7 +53,6 @@ test "marking with the pointer leaves the arrows with the chosen block" {
 }
 
 test "marks alone are saved, reversed and undone, and make a card in progress" {
-  set_time_limit(120s)
   tab = open("/?card=2")
   for label in ["A1, no mark", "B1, no mark"] { tab.click(label) }
   press(tab, "ctrl+z shift+s")
@@ -81,7 +78,7 @@ fn is_pencil_tag(color: TestColor) -> Bool { color == TestColor { r: 255, g: 246
 
 // The corner of the eleventh card's C2 is at (284, 172), and so is the held rod's north.
 test "a held rod shows its N over a mark, which comes back when the rod has gone" {
-  set_time_limit(120s)
+  set_time_limit(120s)  // It holds the rod twice, and reads 75 pixels.
   tab = open("/?card=11")
   tab.set_reduced_motion(true)
   hold_rod = "3 down r left 1 down 6 down down 3 r"
@@ -122,7 +119,7 @@ fn expect_clear_poles(tab: BrowserTab, sprite: Sprite) {
 }
 
 test "with every cell marked, a block that's held anywhere shows both its letters" {
-  set_time_limit(240s)
+  set_time_limit(240s)  // It reads 800 pixels, one at a time.
   var game = Game(Card(:lesson(each(5, 11)))), rng = random.new(1), held = 0
   tab = open_all_marked(game)
   keys = ["1", "2", "3", "left", "right", "up", "down", "down", "r", "r", "f"]
@@ -139,7 +136,7 @@ test "with every cell marked, a block that's held anywhere shows both its letter
 
 // The second card's cells are 120 across, so this carries the poles over every part of one.
 test "with every cell marked, a block that's dragged anywhere shows both its letters" {
-  set_time_limit(240s)
+  set_time_limit(240s)  // It reads 450 pixels, one at a time.
   game = Game(Card(:lesson(2)))
   tab = open_all_marked(game)
   var sprite = Sprite(game.tray, 0, none)

@@ -1,4 +1,7 @@
 // Helpers with which the page tests play. Positions are in the drawings' own units.
+//
+// A run of a test has 30 seconds, and most take a few. One that takes about ten or more asks for
+// longer with `set_time_limit`, so that it passes on a slower machine too.
 import test_tabs { BrowserTab, TestColor, css, open_blank_tab, wait }
 
 // These keys win the first card in one tap.

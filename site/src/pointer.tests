@@ -86,7 +86,6 @@ test "a click on the bare end of the rack lets a held block go, and isn't a tap"
 
 // A pole's mark is a disc of one color, 65 across. These lines go down through the two marks.
 test "a bar that's held over the top wall shows all of both marks, and a press takes it there" {
-  set_time_limit(120s)
   tab = open("/?card=2")
   press(tab, "1 down 2 down down 1 r")
   expect blocks(tab)[0] == "bar, held above the tray"

@@ -9,7 +9,6 @@ import ./second_card { miss, miss_clue, missed_bars, missed_tab, racked_bars }
 with test_tabs
 
 test "a miss comes back after a reload, and a win ends the saved game" {
-  set_time_limit(120s)
   tab = missed_tab()
   tab.reload()
   wait(200ms)
@@ -30,7 +29,6 @@ test "a miss comes back after a reload, and a win ends the saved game" {
 }
 
 test "a held block comes back on the rack, with nothing chosen and nothing to undo" {
-  set_time_limit(120s)
   tab = open("/?card=2")
   press(tab, "1 down 2 down down 1 r")
   tab.reload()
@@ -44,7 +42,6 @@ test "a held block comes back on the rack, with nothing chosen and nothing to un
 }
 
 test "the filings come back as they fell at the last tap, though the blocks have moved" {
-  set_time_limit(120s)
   tab = missed_tab()
   press(tab, "2 up")
   wait(1.5s)
@@ -57,7 +54,6 @@ test "the filings come back as they fell at the last tap, though the blocks have
 }
 
 test "after a look at another card, a figure that was out of date still is" {
-  set_time_limit(120s)
   tab = missed_tab()
   press(tab, "2 s")
   tab.click("Cards 0/12")
@@ -76,7 +72,6 @@ test "after a look at another card, a figure that was out of date still is" {
 }
 
 test "emptying the tray and reloading keeps the count" {
-  set_time_limit(120s)
   tab = missed_tab()
   tab.click("Empty the tray")
   tab.reload()
@@ -93,7 +88,6 @@ const old_tray = `{"columns":3,"rows":3,"pieces":[`
   + `"north":{"x":0,"y":2},"south":{"x":2,"y":2}},"place":"in_tray"}]}`
 
 test "an old game and score still load, and marks leave that game's figure current" {
-  set_time_limit(120s)
   tab = open("/?card=1")
   tab.store(:local, "game/2", `{"tray":` + old_tray + `,"tapped":` + old_tray + `,"taps":1}`)
   tab.store(:local, "scores", `{"fewest_taps":{"1":1}}`)
@@ -110,7 +104,6 @@ test "an old game and score still load, and marks leave that game's figure curre
 }
 
 test "a damaged game opens afresh, and best scores are unaffected" {
-  set_time_limit(120s)
   tab = open("/?card=1")
   press(tab, first_answer)
   tab.visit("/?card=2")
@@ -126,7 +119,6 @@ test "a damaged game opens afresh, and best scores are unaffected" {
 }
 
 test "a saved game with a negative count of hints, or a mark outside the tray, opens afresh" {
-  set_time_limit(120s)
   tab = open("/?card=2")
   press(tab, "h")
   tab.click("B2, no mark")
@@ -139,7 +131,6 @@ test "a saved game with a negative count of hints, or a mark outside the tray, o
 }
 
 test "numbers too large for the browser don't stop a card from opening" {
-  set_time_limit(120s)
   tab = open("/?card=2")
   press(tab, "1 down t")
   saved = tab.stored(:local, "game/2") else panic("the tap wasn't saved")
@@ -153,7 +144,6 @@ test "numbers too large for the browser don't stop a card from opening" {
 }
 
 test "if the browser can't save, play goes on, and a win still ends the saved game" {
-  set_time_limit(120s)
   tab = open("/?card=2")
   press(tab, "1 down")
   tab.set_storage_full(true)
@@ -164,7 +154,6 @@ test "if the browser can't save, play goes on, and a win still ends the saved ga
 }
 
 test "moves that couldn't be saved aren't thrown back to the last save" {
-  set_time_limit(120s)
   tab = open("/?card=2")
   press(tab, "1 down")
   tab.set_storage_full(true)

@@ -16,7 +16,7 @@ import ./words { describe_mark, describe_piece, score_phrases }
 with test_tabs
 
 test "a key in an old tab acts on the newer game" {
-  set_time_limit(120s)
+  set_time_limit(120s)  // Two tabs paint their filings, several times over.
   (first, second) = (open("/?card=12"), open("/?card=12"))
   press(first, "h h h h t")
   four = laid(first)
@@ -39,7 +39,6 @@ test "a key in an old tab acts on the newer game" {
 }
 
 test "an old tab that was holding a block takes up the newer game, with nothing to undo" {
-  set_time_limit(120s)
   first = open("/?card=2")
   press(first, "1 down 2 down up")
   second = open("/?card=2")
@@ -55,7 +54,7 @@ test "an old tab that was holding a block takes up the newer game, with nothing 
 }
 
 test "after a win in one tab, the other starts afresh, and the winner goes on showing it" {
-  set_time_limit(120s)
+  set_time_limit(120s)  // Two tabs paint their filings, several times over.
   (first, second) = (open("/?card=2"), open("/?card=2"))
   press(first, miss)
   press(second, "2 s t")
@@ -87,7 +86,7 @@ test "another tab's save replaces the moves that this one couldn't save" {
 }
 
 test "opening a card, choosing a block or playing another card disturbs no other tab" {
-  set_time_limit(120s)
+  set_time_limit(120s)  // It keeps three tabs painted.
   first = open("/?card=2")
   press(first, "1 down 2 down up")
   second = open("/?card=2")
@@ -103,7 +102,6 @@ test "opening a card, choosing a block or playing another card disturbs no other
 }
 
 test "with two tabs on one card, a mark or a hint is a move, unless there's nothing to mend" {
-  set_time_limit(120s)
   (first, second) = (open("/?card=2"), open("/?card=2"))
   press(first, "h")
   press(second, "h")
@@ -115,7 +113,7 @@ test "with two tabs on one card, a mark or a hint is a move, unless there's noth
 }
 
 test "tabs on different cards each keep their own game, and a dealt card its best score" {
-  set_time_limit(120s)
+  set_time_limit(120s)  // Two tabs paint their filings, several times over.
   first = open("/?card=small-1")
   expect figures(first) == ["0 taps", "No tap yet"]
   press(first, "4 f down 3 r s down")
@@ -135,7 +133,6 @@ test "tabs on different cards each keep their own game, and a dealt card its bes
 }
 
 test "wins in two tabs are both kept" {
-  set_time_limit(120s)
   (first, second) = (open("/?card=1"), open("/?card=2"))
   press(second, "1 down 2 down down s")
   press(first, first_answer)
@@ -145,7 +142,6 @@ test "wins in two tabs are both kept" {
 
 // The tap is all that changes here.
 test "another tab's tap brings its filings and its ring" {
-  set_time_limit(120s)
   (first, second) = (open("/?card=2"), open("/?card=2"))
   press(first, parallel_bars)
   wait(1s)
@@ -185,7 +181,7 @@ fn expect_shown(tab: BrowserTab, game: Game) {
 // The model has a game for each tab, and no storage. A step that changes what a reload would bring
 // back reloads the other tab's game, unless that's showing a win.
 test "two tabs that take turns play one game between them" {
-  set_time_limit(240s)
+  set_time_limit(240s)  // It reads both tabs after each of 80 moves.
   var rng = random.new(each(0..3))
   tabs = [open("/?card=2"), open("/?card=2")]
   for tab in tabs { tab.set_reduced_motion(true) }
@@ -228,7 +224,7 @@ fn give(tab: BrowserTab, input: Input) {
 
 // A tab that's frozen, or just slow, hasn't yet been told of the other's save.
 test "any key or press acts as it would after a reload, even if the tab hasn't heard of the change" {
-  set_time_limit(240s)
+  set_time_limit(240s)  // It reloads the page for each of 24 inputs.
   tab = open("/?card=2")
   tab.set_reduced_motion(true)
   press(tab, "{miss} h ctrl+z")
@@ -251,7 +247,6 @@ test "any key or press acts as it would after a reload, even if the tab hasn't h
 }
 
 test "a drag that another tab's move overtakes drops nothing" {
-  set_time_limit(120s)
   tab = missed_tab()
   newer = tab.stored(:local, "game/2")
   press(tab, "shift+backspace")
@@ -265,7 +260,6 @@ test "a drag that another tab's move overtakes drops nothing" {
 }
 
 test "a win that the tab hasn't heard of shows as the best score at the next key" {
-  set_time_limit(120s)
   tab = missed_tab()
   tab.store(:local, "game/2", none, is_heard: false)
   tab.store(:local, "scores", `{"fewest_taps":{"2":2}}`, is_heard: false)

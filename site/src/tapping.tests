@@ -8,7 +8,6 @@ import ./second_card { bar, miss, miss_clue, missed_tab }
 with test_tabs
 
 test "the paper's edge, the button and the key all settle the filings over the player's poles" {
-  set_time_limit(120s)
   tab = open("/")
   press(tab, "1 down down")
   wait(500ms)
@@ -25,7 +24,6 @@ test "the paper's edge, the button and the key all settle the filings over the p
 }
 
 test "a swipe across the paper isn't a tap" {
-  set_time_limit(120s)
   tab = open("/")
   drag(tab, (50, 400), (50, 100))
   expect tab.texts(css("#gap")) == ["No tap yet"]
@@ -33,7 +31,6 @@ test "a swipe across the paper isn't a tap" {
 
 // A separate program gave this gap, and a ring on B2. That is at (300, 240), and the radius is 90.
 test "a miss shows the gap, and is circled on both sheets" {
-  set_time_limit(120s)
   tab = missed_tab()
   wait(200ms)
   expect tab.texts(css("#gap")) == ["19.9° off"]
@@ -45,7 +42,6 @@ test "a miss shows the gap, and is circled on both sheets" {
 }
 
 test "mending a miss wins and clears the ring, and reversing every pole still matches" {
-  set_time_limit(120s)
   tab = open("/?card=2")
   press(tab, "{miss} 2 s")
   expect not tab.is_visible("Matched")
@@ -75,7 +71,6 @@ test "another packing wins, and a miss after that takes nothing from the win" {
 
 // The domino is right, and the hook needs flipping. A separate program gave this gap and ring.
 test "the ring and its clue are about the block that's wrong" {
-  set_time_limit(120s)
   tab = open("/?card=4")
   press(tab, "2 down 1 r down right right right down t")
   wait(200ms)
@@ -88,7 +83,6 @@ test "the ring and its clue are about the block that's wrong" {
 // After the same miss, the hook is mended and the domino taken out. A separate program gave the new
 // gap, and a ring on C3, which is at (360, 360).
 test "a move dims the figure, dashes the ring and drops the clue, and a tap renews them all" {
-  set_time_limit(120s)
   tab = open("/?card=4")
   press(tab, "2 down 1 r down right right right down t")
   wait(200ms)
@@ -112,7 +106,6 @@ test "a move dims the figure, dashes the ring and drops the clue, and a tap rene
 }
 
 test "taps on an empty or unchanged tray stay out of the score, and a miss saves none" {
-  set_time_limit(120s)
   tab = open("/?card=2")
   press(tab, "t")
   expect tab.texts(css("#taps")) == ["0 taps"]
@@ -124,7 +117,6 @@ test "taps on an empty or unchanged tray stay out of the score, and a miss saves
 }
 
 test "reversing every pole after a miss keeps its clue, and isn't another try" {
-  set_time_limit(120s)
   tab = open("/?card=2")
   press(tab, "{miss} shift+s t")
   expect tab.texts(css("#taps")) == ["1 tap"]
@@ -142,7 +134,6 @@ test "with reduced motion, the filings settle at once" {
 }
 
 test "a tap shows the filings, and reaching for a block shows the tray again" {
-  set_time_limit(120s)
   tab = open("/")
   press(tab, "1 down t")
   wait(500ms)
@@ -154,7 +145,6 @@ test "a tap shows the filings, and reaching for a block shows the tray again" {
 
 // The judge puts an empty tray's ring on A1, where it would pass through (165, 86).
 test "a tap on an empty tray shows no field, with no needle or ring, until the next tap" {
-  set_time_limit(120s)
   tab = open("/?card=12")
   press(tab, "t")
   for is_reloaded in [false, true] {
