@@ -1,21 +1,12 @@
-import ./commands { Direction }
 import ./picture/bench { hand_offset }
 import ./picture/sprite { Sprite }
 import ./rules/card { Card, LessonNumber }
-
-type Move = choose(u8) | nudge(Direction) | twist(Twist)
+import ./rules/moves { Move, make }
 
 fn game_after(lesson: LessonNumber, moves: [Move]) -> Game {
   var game = Game(Card(:lesson(lesson)))
   game.select(0)
-  for move in moves {
-    match move {
-      :choose(choice) => game.select(Int(choice) % game.tray.pieces.size)
-      :nudge(direction) => game.nudge(direction.x, direction.y)
-      :twist(twist) => game.twist(twist)
-    }
-  }
-
+  for move in moves { make(edit game, move) }
   game
 }
 
@@ -31,14 +22,17 @@ test "no press on a cell taps the paper, and one that takes no block does nothin
   across: (Across, Across),
   slip: (Slip, Slip),
 ) {
-  game = game_after(lesson, moves)
-  for cell in game.tray.cells() {
-    spot = Grid(game.tray)
-      .spot(Vector { x: F64(100 * cell.x + across.0), y: F64(100 * cell.y + across.1) } * 0.01)
-    var grip = Grip(game, 1, spot)
-    grip.move_to(spot + Vector { x: F64(slip.0), y: F64(slip.1) })
-    expect grip.outcome(game) != :tap
-    expect grip.piece is not none or grip.outcome(game) is none
+  var game = Game(Card(:lesson(lesson)))
+  for move in [Move.select(0)] + moves {
+    make(edit game, move)
+    for cell in game.tray.cells() {
+      spot = Grid(game.tray)
+        .spot(Vector { x: F64(100 * cell.x + across.0), y: F64(100 * cell.y + across.1) } * 0.01)
+      var grip = Grip(game, 1, spot)
+      grip.move_to(spot + Vector { x: F64(slip.0), y: F64(slip.1) })
+      expect grip.outcome(game) != :tap
+      expect grip.piece is not none or grip.outcome(game) is none
+    }
   }
 }
 
@@ -57,9 +51,8 @@ test "the paper taps on every side of the cells, right up to their edge" {
 }
 
 test "a held block that was brought into view is dragged from where it's drawn" {
-  game = game_after(2, [
-    :nudge(:down), :choose(1), :nudge(:down), :nudge(:down), :choose(0), :twist(:turn),
-  ])
+  game =
+    game_after(2, [:nudge(0, 1), :select(1), :nudge(0, 1), :nudge(0, 1), :select(0), :twist(:turn)])
   expect game.held() == 0
   drawn = Sprite(game.tray, 0, none).station.center
   var grip = Grip(game, 1, drawn)

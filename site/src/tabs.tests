@@ -1,15 +1,14 @@
 // Playing in two tabs.
 import random
 import test_tabs { BrowserTab, css, wait }
-import ./commands { Command, applies, carry_out }
 import ./player {
   blocks, chosen, click_at, color, drag, figures, first_answer, is_iron, is_red, laid, marks, open,
   point_at, press, status,
 }
 import ./second_card { miss, missed_bars, missed_tab, parallel_bars, racked_bars }
-import ./rules/block { Cell }
 import ./rules/card { Card }
 import ./rules/game { Game }
+import ./rules/moves { Move, make }
 import ./rules/saved_game { SavedGame, resume }
 import ./words { describe_mark, describe_piece, score_phrases }
 
@@ -152,21 +151,35 @@ test "another tab's tap brings its filings and its ring" {
   expect is_red(color(second, "#hand", 210, 240)) and is_red(color(second, "#card-marks", 390, 240))
 }
 
-table Step    | keys: Str         | command: Command {
-  first_bar   | "1"               | :choose(0)
-  second_bar  | "2"               | :choose(1)
-  let_go      | "escape"          | :let_go
-  down        | "down"            | :nudge(:down)
-  up          | "up"              | :nudge(:up)
-  turn        | "r"               | :twist(:turn)
-  swap        | "s"               | :twist(:swap_poles)
-  take_out    | "backspace"       | :take_out
-  reverse_all | "shift+s"         | :reverse_every_pole
-  empty       | "shift+backspace" | :empty_tray
-  undo        | "ctrl+z"          | :undo
-  tap         | "t"               | :tap
-  hint        | "h"               | :hint
-  mark        | ""                | :mark(Cell { x: 1, y: 1 })
+// A move of each kind that a key makes on the second card, and a mark on B2.
+const page_moves: List<Move> = [
+  :select(0), :select(1), :let_go, :nudge(0, 1), :nudge(0, -1), :twist(:turn), :twist(:swap_poles),
+  :take_out, :reverse_all, :empty, :undo, :tap, :hint, :mark(4),
+]
+
+fn make_on_page(tab: BrowserTab, move: Move) {
+  match move {
+    :select(index) => press(tab, "{index + 1}")
+    :let_go => press(tab, "escape")
+    :nudge(0, 1) => press(tab, "down")
+    :nudge(0, -1) => press(tab, "up")
+    :twist(:turn) => press(tab, "r")
+    :twist(:swap_poles) => press(tab, "s")
+    :take_out => press(tab, "backspace")
+    :reverse_all => press(tab, "shift+s")
+    :empty => press(tab, "shift+backspace")
+    :undo => press(tab, "ctrl+z")
+    :tap => press(tab, "t")
+    :hint => press(tab, "h")
+    :mark(4) => tab.click(css("#cell-1-1"))
+    else => panic("that isn't one of page_moves")
+  }
+}
+
+// The page ignores these two keys when they would only disturb the rack.
+fn is_ignored(move: Move, game: Game) -> Bool {
+  game.tray.laid().is_empty()
+    and (move == :empty or (move == :reverse_all and game.marks.is_empty()))
 }
 
 fn expect_shown(tab: BrowserTab, game: Game) {
@@ -178,7 +191,7 @@ fn expect_shown(tab: BrowserTab, game: Game) {
   expect tab.is_enabled("Undo") == game.can_undo() and tab.is_visible("Matched") == game.is_won
 }
 
-// The model has a game for each tab, and no storage. A step that changes what a reload would bring
+// The model has a game for each tab, and no storage. A move that changes what a reload would bring
 // back reloads the other tab's game, unless that's showing a win.
 test "two tabs that take turns play one game between them" {
   set_time_limit(240s)  // It reads both tabs after each of 80 moves.
@@ -189,12 +202,11 @@ test "two tabs that take turns play one game between them" {
   var games = [Game(card), Game(card)], saved: SavedGame? = none, mine = 0
   for _ in 0..80 {
     if rng.below(3) == 0 { mine = 1 - mine }
-    (other, step) = (1 - mine, Step.all[rng.below(Step.all.size)])
-    if step == :mark { tabs[mine].click(css("#cell-1-1")) }
-    press(tabs[mine], step.keys)
+    (other, move) = (1 - mine, page_moves[rng.below(page_moves.size)])
+    make_on_page(tabs[mine], move)
 
     was = copy games[mine]
-    if applies(step.command, was) { _ = carry_out(step.command, edit games[mine]) }
+    if not is_ignored(move, was) { make(edit games[mine], move) }
     now = if games[mine].is_won { none } else { some(SavedGame(games[mine])) }
     if not was.is_won and now != SavedGame(was) {
       saved = now
@@ -209,12 +221,11 @@ test "two tabs that take turns play one game between them" {
   }
 }
 
-type Input = key(Step) | button(Text) | press_bar | press_paper | drag_bar
+type Input = move(Move) | button(Text) | press_bar | press_paper | drag_bar
 
 fn give(tab: BrowserTab, input: Input) {
   match input {
-    :key(:mark) => tab.click(css("#cell-1-1"))
-    :key(step) => press(tab, step.keys)
+    :move(move) => make_on_page(tab, move)
     :button(label) => if tab.is_enabled(label) { tab.click(label) }
     :press_bar => click_at(tab, 300, 360)
     :press_paper => click_at(tab, 50, 400)
@@ -231,7 +242,7 @@ test "any key or press acts as it would after a reload, even if the tab hasn't h
   tab.click("A1, no mark")
   newer = tab.stored(:local, "game/2")
   buttons = ["Turn", "Flip over", "Swap poles", "Undo", "Empty the tray", "Hint", "Tap the paper"]
-  for input in Step.all.map(step => Input.key(step))
+  for input in page_moves.map(move => Input.move(move))
       + buttons.map(label => Input.button(label))
       + [Input.press_bar, :press_paper, :drag_bar] {
     tab.store(:local, "game/2", newer)

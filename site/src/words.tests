@@ -1,5 +1,5 @@
 import ./rules/block { Block, Cell }
-import ./rules/helpers { packed }
+import ./rules/fixtures { packed }
 
 expect degrees(7) == "0.7°" and degrees(199) == "19.9°"
 

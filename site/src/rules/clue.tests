@@ -1,6 +1,6 @@
 import ./block { Block }
 import ./deal { random_packing }
-import ./helpers { packed }
+import ./fixtures { packed }
 
 const a1 = Cell { x: 0, y: 0 }
 const a2 = Cell { x: 0, y: 1 }

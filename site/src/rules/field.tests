@@ -1,5 +1,5 @@
 import ./block { Block }
-import ./helpers { packed }
+import ./fixtures { packed }
 
 expect Force { x: 5, y: 5 }.slant() == 45
 expect Force { x: -5, y: -5 }.slant() == 45

@@ -1,6 +1,7 @@
 import ./card { TraySize }
 import ./course { lessons }
-import ./moves { Move, lay, make, two_bars }
+import ./fixtures { lay, two_bars }
+import ./moves { Move, make }
 
 test "swapping the poles of either bar wins, but only after a tap" {
   var game = two_bars()
@@ -256,7 +257,7 @@ test "the tap count and the verdict agree with a plain model" (turns: List<(Move
   for (move, is_then_tapped) in turns {
     selected = game.selected
     before = description(game.tray)
-    if move is :select(index) { game.select(index % 2) } else { make(edit game, move) }
+    make(edit game, move)
     now = description(game.tray)
     if move == :tap or is_then_tapped {
       expect move != :tap or now == before

@@ -1,8 +1,9 @@
 import ./block { Cell, Shape }
 import ./card { Card, CardId }
 import ./course { lessons }
+import ./fixtures { lay, two_bars }
 import ./game { Game }
-import ./moves { Move, lay, make, two_bars }
+import ./moves { Move, make }
 
 fn summary(block: Block) -> Text {
   cells = block.cells.map(cell => cell.label()).sorted().join(" ")
@@ -36,7 +37,8 @@ test "a won card gives no hint, even after its tray is spoiled" {
   expect game.hint() is none and game.hints == 0 and game.tray.laid().is_empty()
 }
 
-// Scatters blocks from several solutions over the tray, and then plays on.
+// Scatters blocks from several solutions over the tray, and then plays on. It never taps, since a
+// won card gives no hints.
 fn muddle(id: CardId, picks: [(u8, u8)], moves: [Move]) -> Game {
   card = Card(id)
   all = solutions(card.answer)
@@ -50,11 +52,7 @@ fn muddle(id: CardId, picks: [(u8, u8)], moves: [Move]) -> Game {
 
   var game = Game.resumed(card, tray, Map(), none, 0, 0)
   for move in moves {
-    match move {
-      :select(index) => game.select(index % game.tray.pieces.size)
-      :tap => {}
-      else => make(edit game, move)
-    }
+    if move != :tap { make(edit game, move) }
   }
 
   game

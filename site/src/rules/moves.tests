@@ -1,29 +1,17 @@
-// Helpers with which the rules' tests play.
+// The moves with which every test plays at random. Any of them can be made in any game.
 import ./block { Cell }
-import ./card { Card }
 import ./game { Game, Twist }
 
-pub fn lay(edit game: Game, index: Int, x: Int, y: Int) {
-  game.select(index)
-  if not game.lay_at(Cell { x, y }) { panic("there's no room") }
-}
+pub type Coordinate = Int where 0 <= it <= 3
+pub type Offset = Int where -1 <= it <= 1
 
-// The second card has two bars that point opposite ways. These point the same way.
-pub fn two_bars() -> Game {
-  var game = Game(Card(:lesson(2)))
-  lay(edit game, 0, 0, 0)
-  lay(edit game, 1, 0, 2)
-  game
-}
-
-pub type Small = Int where 0 <= it <= 3
-pub type Step = Int where -1 <= it <= 1
-
+// `select` counts round and round the card's blocks, and `mark` round its cells.
 pub type Move =
-  | select(Small)
-  | lay(Small, Small)
+  | select(u8)
+  | let_go
+  | lay(Coordinate, Coordinate)
   | twist(Twist)
-  | nudge(Step, Step)
+  | nudge(Offset, Offset)
   | take_out
   | reverse_all
   | empty
@@ -34,7 +22,8 @@ pub type Move =
 
 pub fn make(edit game: Game, move: Move) {
   match move {
-    :select(index) => game.select(index)
+    :select(choice) => game.select(Int(choice) % game.tray.pieces.size)
+    :let_go => game.select(none)
     :lay(x, y) => _ = game.lay_at(Cell { x, y })
     :twist(twist) => game.twist(twist)
     :nudge(right, down) => game.nudge(right, down)

@@ -1,6 +1,6 @@
 import ./block { Block, Cell }
 import ./card { Card, TraySize }
-import ./helpers { packed }
+import ./fixtures { packed }
 
 expect angle_between(10, 40) == 30
 expect angle_between(179, 1) == 2

@@ -1,6 +1,6 @@
 import ./card { Card }
+import ./fixtures { two_bars }
 import ./game { Game }
-import ./moves { two_bars }
 
 const a1 = Cell { x: 0, y: 0 }
 const b2 = Cell { x: 1, y: 1 }

@@ -1,5 +1,6 @@
 import ./card { CardId }
-import ./moves { Move, make, two_bars }
+import ./fixtures { two_bars }
+import ./moves { Move, make }
 
 fn read_back(card: Card, text: Str) -> Game { resume(card, json.try_decode<SavedGame>(text)) }
 
@@ -17,12 +18,7 @@ test "any unwon game comes back as it was left, and its next tap counts alike" (
 ) {
   var game = Game(Card(id))
   for move in [Move.select(0), :nudge(0, 0), :select(1), :nudge(0, 0)] + moves {
-    if move is :select(index) {
-      game.select(index % game.tray.pieces.size)
-    } else {
-      make(edit game, move)
-    }
-
+    make(edit game, move)
     if game.is_won { return }
 
     var back = read_back(game.card, json.encode(SavedGame(game)))

@@ -1,8 +1,8 @@
 import ./block { Block }
 import ./card { Card, CardId }
 import ./course { lessons }
+import ./fixtures { packed }
 import ./game { Game }
-import ./helpers { packed }
 import ./moves { Move, make }
 import ./pattern { judge }
 import ./solutions { solutions }
@@ -63,7 +63,6 @@ test "after any moves, the tally agrees with a plain model, and a miss is never 
 ) {
   var game = Game(Card(id))
   for move in List.filled(each(0, game.tray.pieces.size), Move.hint) + moves {
-    if move is :select(index) and index >= game.tray.pieces.size { continue }
     make(edit game, move)
     tally = tally_poles(game.card.answer, game.tray)
     expect tally == plain_tally(game.card.answer, game.tray)
