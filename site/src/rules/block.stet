@@ -131,6 +131,10 @@ pub fn Block.moved_to(self, corner: Cell) -> Block {
   @shifted(corner.x - from.x, corner.y - from.y)
 }
 
+pub fn Block.with_north_on(self, cell: Cell) -> Block {
+  @shifted(cell.x - @north.x, cell.y - @north.y)
+}
+
 // A quarter turn clockwise, about the block's middle as nearly as whole cells allow. The division
 // rounds toward zero, so four turns bring the block back to where it began.
 pub fn Block.turned(self) -> Block {
@@ -162,6 +166,13 @@ pub fn Block.poses(self) -> List<Block> {
   var poses: List<Block> = [self, @flipped()]
   for earlier in 0..6 { poses.push(poses[earlier].turned()) }
   poses
+}
+
+// Those eight, and then the same with the poles swapped.
+pub fn Block.poses_either_way_round(self) -> List<Block> {
+  claim every pose in result { is_same_magnet(pose, self) }
+
+  @poses() + @reversed().poses()
 }
 
 inline fn Block.mapped(self, move: fn(Cell) -> Cell) -> Block {

@@ -13,6 +13,8 @@ expect picture(Block(:hook).turned()) == ".N/.#/S#"
 expect picture(Block(:hook).flipped()) == "##N/S.."
 expect picture(Block(:hook).reversed()) == "S##/..N"
 expect Set.of(Block(:hook).poses().map(picture)).size == 8
+expect Set.of(Block(:hook).poses_either_way_round().map(picture)).size == 16
+expect Block(:hook).reversed().with_north_on(Cell { x: 3, y: 3 }).south.label() == "B3"
 
 test "a new block looks like its shape's picture" {
   shape = each(Shape.all)

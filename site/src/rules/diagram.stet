@@ -25,8 +25,8 @@ pub fn parse(diagram: Str) -> Tray? {
 fn block_marked(marks: Marks) -> Block? {
   north = try marks.keys().first_where(cell => marks.get(cell) == 'N')
   for shape in Shape.all {
-    for pose in Block(shape).poses() + Block(shape).reversed().poses() {
-      block = pose.shifted(north.x - pose.north.x, north.y - pose.north.y)
+    for pose in Block(shape).poses_either_way_round() {
+      block = pose.with_north_on(north)
       has_same_cells = block.cells.size == marks.size and block.cells.all(cell => marks.has(cell))
       if has_same_cells and marks.get(block.south) == 'S' { return block }
     }

@@ -71,10 +71,10 @@ pub fn Game.new(take card: Card) -> Game {
 pub fn Game.resumed(
   take card: Card,
   take tray: Tray,
-  take marks: Marks,
-  tapped: Tray?,
-  taps: Int,
-  hints: Int,
+  take marks: Marks = Map(),
+  tapped: Tray? = none,
+  taps: Int = 0,
+  hints: Int = 0,
 ) -> Game {
   settled = tapped.map(then => Settling { tray: then, verdict: judge(card.answer, then) })
   Game { card, tray, marks, settled, taps, hints, history: History<Snapshot>.new() }

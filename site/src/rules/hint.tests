@@ -50,7 +50,7 @@ fn muddle(id: CardId, picks: [(u8, u8)], moves: [Move]) -> Game {
     }
   }
 
-  var game = Game.resumed(card, tray, Map(), none, 0, 0)
+  var game = Game.resumed(card, tray)
   for move in moves {
     if move != :tap { make(edit game, move) }
   }

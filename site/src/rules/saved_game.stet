@@ -31,7 +31,14 @@ pub fn resume(take card: Card, saved: SavedGame?) -> Game {
   claim every cell, _ in result.marks { result.tray.has_cell(cell) }
 
   if saved is some(found) and found.is_possible(card) {
-    Game.resumed(card, found.tray, found.marks, found.tapped, found.taps, found.hints)
+    Game.resumed(
+      card,
+      found.tray,
+      marks: found.marks,
+      tapped: found.tapped,
+      taps: found.taps,
+      hints: found.hints,
+    )
   } else {
     Game(card)
   }
@@ -86,7 +93,7 @@ fn is_pose_of(magnet: Block, piece: Piece) -> Bool {
     :in_hand => return false
   }
 
-  (magnet.poses() + magnet.reversed().poses()).any(pose => pose.moved_to(corner) == piece.block)
+  magnet.poses_either_way_round().any(pose => pose.moved_to(corner) == piece.block)
 }
 
 // Unless its saved game is refused, leaving a card changes nothing that a player would lose by.

@@ -15,8 +15,8 @@ pub fn solutions(answer: Tray) -> List<Tray> {
 fn blocks_from(north: Cell, shapes: [Shape], answer: Tray) -> List<Block> {
   var blocks = List<Block>()
   for shape in shapes {
-    for pose in Block(shape).poses() + Block(shape).reversed().poses() {
-      block = pose.shifted(north.x - pose.north.x, north.y - pose.north.y)
+    for pose in Block(shape).poses_either_way_round() {
+      block = pose.with_north_on(north)
       if pole_at(answer, block.south) != :south { continue }
       covers_no_other = block.cells.count(cell => pole_at(answer, cell) is not none) == 2
       if covers_no_other and not blocks.any(other => other.looks_like(block)) { blocks.push(block) }
