@@ -76,15 +76,11 @@ fn force_of(piece: Piece, point: Point) -> Force {
   Force { x: north.x - south.x, y: north.y - south.y }
 }
 
-fn forces_at(tray: Tray, point: Point) -> List<Force> {
-  tray.pieces.map(piece => force_of(piece, point))
-}
-
 // The combined field of the blocks that are in the tray.
 pub fn force_at(tray: Tray, point: Point) -> Force {
   claim is_field_of(result, tray.pieces, point)
 
-  forces = forces_at(tray, point)
+  forces = tray.pieces.map(piece => force_of(piece, point))
   proof fields_add_up(forces, tray.pieces, point)
   Force { x: forces.sum(force => force.x), y: forces.sum(force => force.y) }
 }
@@ -118,19 +114,8 @@ pub fn slant_at(tray: Tray, point: Point) -> Slant? { force_at(tray, point).slan
 pub proof fn reversing_turns_no_filing(tray: Tray, point: Point) {
   claim slant_at(tray.reversed(), point) == slant_at(tray, point)
 
-  // Each block's force is reversed, so their sum is too, and a slant ignores which way that points.
-  reversed = tray.reversed()
-  opposites_add_up(forces_at(tray, point), forces_at(reversed, point))
-}
-
-proof fn opposites_add_up(forces: [Force], opposites: [Force]) {
-  require forces.size == opposites.size
-  require every i, force in forces { opposites[i].x == -force.x and opposites[i].y == -force.y }
-  claim opposites.sum(force => force.x) == -forces.sum(force => force.x)
-  claim opposites.sum(force => force.y) == -forces.sum(force => force.y)
-
-  last = forces.size - 1
-  if last >= 0 { opposites_add_up(forces[..last], opposites[..last]) }
+  poles.reversing_gives_the_same_poles(tray)
+  the_same_poles_give_the_same_slant(tray, tray.reversed(), point)
 }
 
 pub proof fn the_same_poles_give_the_same_slant(card: Tray, attempt: Tray, point: Point) {

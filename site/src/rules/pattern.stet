@@ -172,20 +172,14 @@ pub proof fn reversing_every_pole_is_the_same_answer(card: Tray, attempt: Tray) 
     other == verdict
   }
 
-  if gaps_between(card, attempt) returns forward
-      and gaps_between(card, attempt.reversed()) returns backward {
-    prove every i, gap in forward { backward[i] == gap } by {
-      field.reversing_turns_no_filing(attempt, gap.point)
-    }
+  if attempt.reversed() returns reversed {
+    poles.reversing_gives_the_same_poles(attempt)
+    only_the_poles_are_judged(card, attempt, reversed)
   }
 }
 
-// Nobody is given a card that its own packing fails to match.
-pub proof fn a_card_matches_itself(card: Tray) {
-  claim if judge(card, card) returns verdict { verdict == :matched(0) }
-}
-
-// The card's poles always win, whichever blocks carry them, and so do their opposites.
+// The card's poles always win, whichever blocks carry them, and so do their opposites. So nobody
+// is given a card that its own packing fails to match.
 pub proof fn the_cards_poles_win(card: Tray, attempt: Tray) {
   require has_same_poles(card, attempt)
   claim if judge(card, attempt) returns verdict { verdict == :matched(0) }

@@ -48,6 +48,10 @@ pub proof fn the_same_answer_has_the_same_poles(first: Tray, second: Tray) {
   claim has_same_poles(first, second)
 }
 
+pub proof fn reversing_gives_the_same_poles(tray: Tray) {
+  claim has_same_poles(tray, tray.reversed())
+}
+
 // No cell has two poles, so poles that line up differ only in their order.
 pub proof fn only_the_order_differs(card: Tray, theirs: Pole, attempt: Tray, ours: Pole) {
   require line_up(card, theirs, attempt, ours)
