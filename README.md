@@ -38,7 +38,7 @@ doesn't fit goes back as it was. One that doesn't fit after a turn or a flip shu
 nearest opening that overlaps where it was. If there's none, or the arrows move it to where it
 doesn't fit, it's held askew above the tray. There it takes no cell and makes no field, and it goes
 to the rack if you choose another block or tap the paper. One that hangs over a wall is drawn far
-enough in to show both its pole marks. Swapping poles never moves a block.
+enough in to show both its poles' discs. Swapping poles never moves a block.
 
 The browser remembers your best win of each card, dealt or not, and the page shows it beside the
 card's title. The best has the fewest hints, and then the fewest taps. A tap isn't counted if the
@@ -157,7 +157,7 @@ nothing is held or chosen, a drag is called off, and there's nothing to undo.
 11. So long as the browser can save, playing a card in two tabs by turns loses no laid block, mark,
     tap or hint.
 12. One press never costs more than one hint.
-13. No mark hides a pole of a block that's held or dragged.
+13. No pencil mark hides the letter on either pole of a block that's held or dragged.
 
 The field is a simple, flat one. Each block has two poles, whose pull falls off as one over the
 distance, and the rest of its metal has no effect.
@@ -262,7 +262,7 @@ card opens afresh.
 - A key that's held down gives at most one hint.
 - Undo goes back through the earlier trays and marks one step at a time, up to a thousand steps.
 - A held block goes to the rack at a tap or another choice, and undo brings it back to the hand.
-- Once it has glided into place, a held block shows all of both its pole marks, and a press takes it
+- Once it has glided into place, a held block shows all of both its poles' discs, and a press takes it
   wherever it's drawn. No pencil mark covers either letter of a held or dragged block.
 - Lessons and dealt cards can be won by a player's moves, and not with an empty tray, with a block
   left out or with just one of several reversed. Dealt cards fill their trays, and a link keeps

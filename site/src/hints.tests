@@ -91,7 +91,7 @@ test "a block in a hint's way goes to the rack, and one undo brings it back" {
 test "a hint follows a mark, unless a laid block says otherwise" {
   tab = open("/?card=2")
   for label in ["A1, no mark", "A1, marked north"] { tab.click(label) }
-  expect letter_on_a1(tab, "#card-marks") == "S" and letter_on_a1(tab, "#hand") == "S"
+  expect letter_on_a1(tab, "#card-overlay") == "S" and letter_on_a1(tab, "#hand") == "S"
   expect standing(tab, 2) == ["In progress, 0 taps"]
   press(tab, "h")
   expect blocks(tab) == [bar("C1", "A1"), racked]

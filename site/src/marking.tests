@@ -16,7 +16,7 @@ test "a mark shows on card and paper, over a block, and clear of its cell's midd
   press(tab, "1 down escape")
   for (label, letter) in [("no mark", "N"), ("marked north", "S"), ("marked south", "")] {
     tab.click("A1, {label}")
-    for canvas in ["#card-marks", "#hand"] {
+    for canvas in ["#card-overlay", "#hand"] {
       expect letter_on_a1(tab, canvas) == letter and color(tab, canvas, 190, 110).a == 0
     }
   }
@@ -91,7 +91,7 @@ test "a held rod shows its N over a mark, which comes back when the rod has gone
   for label in ["C2, no mark", "C2, marked north"] { tab.click(label) }
   press(tab, hold_rod)
   expect patch(tab, (284, 172), 12) == north
-  expect marks(tab) == ["C2, marked south"] and is_pencil_tag(color(tab, "#card-marks", 273, 161))
+  expect marks(tab) == ["C2, marked south"] and is_pencil_tag(color(tab, "#card-overlay", 273, 161))
   press(tab, "backspace")
   expect patch(tab, (284, 172), 12).any(is_pencil_tag)
 }

@@ -84,19 +84,19 @@ test "a click on the bare end of the rack lets a held block go, and isn't a tap"
   expect status(tab) == "1 block to go. You can tap the paper at any time."
 }
 
-// A pole's mark is a disc of one color, 65 across. These lines go down through the two marks.
-test "a bar that's held over the top wall shows all of both marks, and a press takes it there" {
+// A pole's disc is of one color, and 65 across. These lines go down through the two discs.
+test "a bar that's held over the top wall shows all of both discs, and a press takes it there" {
   tab = open("/?card=2")
   press(tab, "1 down 2 down down 1 r")
   expect blocks(tab)[0] == "bar, held above the tray"
   wait(1s)
   for (x, top, rgb) in [(281, 0, (168, 38, 24)), (303, 180, (24, 74, 144))] {
-    on_mark = List.filled_by(36, step => top + 4 * step).filter(y => {
+    on_disc = List.filled_by(36, step => top + 4 * step).filter(y => {
       seen = color(tab, "#hand", x, y)
       (Int(seen.r), Int(seen.g), Int(seen.b)) == rgb
     })
 
-    expect on_mark[0] > top and on_mark[on_mark.size - 1] - on_mark[0] >= 56
+    expect on_disc[0] > top and on_disc[on_disc.size - 1] - on_disc[0] >= 56
   }
 
   click_at(tab, 305, 320)
@@ -113,7 +113,8 @@ test "a block follows the pointer, and can be turned on the way" {
   expect is_red(color(tab, "#hand", 460, 120))
 
   // The card shades the cells that it would land on, and no others.
-  expect color(tab, "#card-marks", 420, 360).a > 0 and color(tab, "#card-marks", 300, 240).a == 0
+  expect color(tab, "#card-overlay", 420, 360).a > 0
+    and color(tab, "#card-overlay", 300, 240).a == 0
   tab.pointer_up()
   expect blocks(tab) == ["bar, north at C1, south at C3"]
 }

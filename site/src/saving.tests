@@ -14,7 +14,7 @@ test "a miss comes back after a reload, and a win ends the saved game" {
   wait(200ms)
   expect blocks(tab) == missed_bars and figures(tab) == ["1 tap", "19.9° off"]
   expect status(tab).ends_with(miss_clue) and not is_dimmed(tab)
-  expect is_red(color(tab, "#hand", 210, 240)) and is_red(color(tab, "#card-marks", 390, 240))
+  expect is_red(color(tab, "#hand", 210, 240)) and is_red(color(tab, "#card-overlay", 390, 240))
   press(tab, "t shift+s t")
   expect figures(tab) == ["1 tap", "19.9° off"]
   press(tab, "2 s t")

@@ -36,7 +36,7 @@ test "a miss shows the gap, and is circled on both sheets" {
   expect tab.texts(css("#gap")) == ["19.9° off"]
   expect tab.texts(css("#taps")) == ["1 tap"]
   expect not tab.bounding_box(css(".needle")).overlaps(tab.bounding_box(css(".margin")))
-  for canvas in ["#card-marks", "#hand"] {
+  for canvas in ["#card-overlay", "#hand"] {
     for (x, y) in [(210, 240), (390, 240), (300, 150)] { expect is_red(color(tab, canvas, x, y)) }
   }
 }
@@ -76,7 +76,7 @@ test "the ring and its clue are about the block that's wrong" {
   wait(200ms)
   expect blocks(tab) == ["domino, north at D2, south at D3", "hook, north at A1, south at C2"]
   expect tab.texts(css("#gap")) == ["36.7° off"]
-  expect is_red(color(tab, "#card-marks", 150, 180)) and is_red(color(tab, "#hand", 330, 180))
+  expect is_red(color(tab, "#card-overlay", 150, 180)) and is_red(color(tab, "#hand", 330, 180))
   expect status(tab).ends_with("You have a pole at A1, where the card has no burst.")
 }
 
@@ -99,7 +99,7 @@ test "a move dims the figure, dashes the ring and drops the clue, and a tap rene
   expect blocks(tab) == ["domino, on the rack", "hook, north at C1, south at A2"]
   expect not is_dimmed(tab) and tab.texts(css("#gap")) == ["18.0° off"]
   expect status(tab).ends_with("On the card, lines burst out of D3, so a pole belongs there.")
-  for canvas in ["#card-marks", "#hand"] {
+  for canvas in ["#card-overlay", "#hand"] {
     expect is_red(color(tab, canvas, 270, 360)) and is_red(color(tab, canvas, 450, 360))
     expect not is_red(color(tab, canvas, 330, 186))
   }
@@ -151,7 +151,7 @@ test "a tap on an empty tray shows no field, with no needle or ring, until the n
     if is_reloaded { tab.reload() }
     wait(200ms)
     expect figures(tab) == ["0 taps", "No field"] and tab.count(css(".needle")) == 0
-    for canvas in ["#card-marks", "#hand"] { expect color(tab, canvas, 165, 86).a == 0 }
+    for canvas in ["#card-overlay", "#hand"] { expect color(tab, canvas, 165, 86).a == 0 }
   }
 
   press(tab, "h")

@@ -14,9 +14,9 @@ const rack_padding = 12.0
 pub const hand_tilt = -0.09
 pub const hand_offset = Vector { x: -8.0, y: -12.0 }
 
-// The disc that marks a pole, in cells.
-pub const mark_radius = 0.27
-const least_gap_beside_mark = 8.0
+// Each pole is drawn as a disc with its letter on it. The radius is in cells.
+pub const disc_radius = 0.27
+const least_gap_beside_disc = 8.0
 
 // Where a block's middle is drawn, and how large its cells are there.
 pub data Station { center: Vector, cell_size: F64 }
@@ -44,15 +44,15 @@ pub fn tray_station(grid: Grid, block: Block) -> Station {
 }
 
 // Where a held block is before it's set askew. That's over its cells, or as near to them as keeps
-// both its marks on the bench.
+// both its discs on the bench.
 pub fn hand_station(grid: Grid, block: Block) -> Station {
   var station = tray_station(grid, block)
-  inset = mark_radius * grid.cell_size + least_gap_beside_mark
+  inset = disc_radius * grid.cell_size + least_gap_beside_disc
   for pole in [block.north, block.south] {
     arm = (cell_center(pole) - block_center(block)) * grid.cell_size
-    mark = station.center + hand_offset + arm.rotated(hand_tilt)
-    station.center.x += mark.x.clamp(inset, sheet_width - inset) - mark.x
-    station.center.y += mark.y.clamp(inset, bench_height - inset) - mark.y
+    disc = station.center + hand_offset + arm.rotated(hand_tilt)
+    station.center.x += disc.x.clamp(inset, sheet_width - inset) - disc.x
+    station.center.y += disc.y.clamp(inset, bench_height - inset) - disc.y
   }
 
   station

@@ -3,7 +3,7 @@ import browser
 import math { tau }
 import ../rules/block { Block, Cell }
 import ../rules/tray { Tray }
-import ./bench { Station, bench_height, mark_radius, rack_station, rack_top, slot_edges }
+import ./bench { Station, bench_height, disc_radius, rack_station, rack_top, slot_edges }
 import ./pen { Pen, write }
 import ./sheet { Grid, Vector, block_center, cell_center, sheet_width }
 
@@ -91,8 +91,8 @@ pub fn draw_block(pen: Pen, block: Block) {
   tint_round_pole(pen, south, "36 96 176")
   fill_block(pen, block, 12.0, "rgb(255 255 255 / 0.13)")
 
-  draw_pole(pen, north, "N", "#a82618")
-  draw_pole(pen, south, "S", "#184a90")
+  draw_disc(pen, north, "N", "#a82618")
+  draw_disc(pen, south, "S", "#184a90")
 }
 
 // Colors the outline that was last traced, fading to bare metal away from the pole.
@@ -104,9 +104,9 @@ fn tint_round_pole(pen: Pen, pole: Vector, rgb: Str) {
   pen.fill()
 }
 
-fn draw_pole(pen: Pen, spot: Vector, letter: Str, color: Str) {
+fn draw_disc(pen: Pen, spot: Vector, letter: Str, color: Str) {
   pen.begin_path()
-  pen.arc(spot.x, spot.y, mark_radius * side, 0, tau)
+  pen.arc(spot.x, spot.y, disc_radius * side, 0, tau)
   pen.fill_style = color
   pen.fill()
   write(pen, letter, spot + Vector { y: 2.0 }, "bold 36px", "#fff7ea")

@@ -3,7 +3,7 @@ import browser
 import ../rules/game { Game }
 import ./bench { Carried, landing, tray_station }
 import ./magnets { at_station, draw_block, draw_rack, draw_tray, fill_block }
-import ./marks { draw_pencil_marks, draw_ring }
+import ./overlay { draw_pencil_marks, draw_ring }
 import ./paper { draw_grid, draw_paper }
 import ./pen { Pen }
 import ./sheet { Grid }
@@ -49,7 +49,7 @@ pub fn Scene.draw_over(self, pen: Pen, game: Game, carried: Carried?) {
   if carried is some(dragged) { draw_landing(pen, game, dragged) }
   draw_pencil_marks(pen, game)
 
-  // A raised block's poles can be anywhere in a cell, so it goes over the marks.
+  // A raised block's poles can be anywhere in a cell, so it goes over the pencil marks.
   if raised(game, carried) is some(index) {
     draw_sprite(pen, @sprites[index], true, is_raised: true)
   }

@@ -67,15 +67,15 @@ fn tray_sizes() -> Set<(Int, Int)> {
   sizes
 }
 
-fn shows_both_marks(sprite: Sprite) -> Bool {
+fn shows_both_discs(sprite: Sprite) -> Bool {
   radius = 0.27 * sprite.station.cell_size
   [sprite.block.north, sprite.block.south].all(pole => {
-    mark = drawn_at(sprite, cell_center(pole))
-    radius < mark.x < sheet_width - radius and radius < mark.y < bench_height - radius
+    disc = drawn_at(sprite, cell_center(pole))
+    radius < disc.x < sheet_width - radius and radius < disc.y < bench_height - radius
   })
 }
 
-test "any block that's held anywhere over any tray, or over its walls, shows both its marks" {
+test "any block that's held anywhere over any tray, or over its walls, shows both its discs" {
   poses = Block(each(Shape.all)).poses()
   for (columns, rows) in tray_sizes() {
     var tray = Tray(columns, rows, poses[..1])
@@ -83,7 +83,7 @@ test "any block that's held anywhere over any tray, or over its walls, shows bot
       for y in -2..rows {
         for x in -2..columns {
           tray.hold(0, pose.moved_to(Cell { x, y }))
-          expect shows_both_marks(Sprite(tray, 0, none))
+          expect shows_both_discs(Sprite(tray, 0, none))
         }
       }
     }

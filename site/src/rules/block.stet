@@ -50,8 +50,8 @@ pub fn Block.new(shape: Shape) -> Block {
 fn cells_drawn(rows: [Str]) -> List<Cell> {
   var cells = List<Cell>()
   for y, row in rows {
-    for x, mark in row.bytes {
-      if mark != '.' { cells.push(Cell { x, y }) }
+    for x, symbol in row.bytes {
+      if symbol != '.' { cells.push(Cell { x, y }) }
     }
   }
 

@@ -29,7 +29,7 @@ fn fill(tray: Tray, edit rng: Rng) -> Tray? {
 // Whether some of these shapes have exactly this many cells between them.
 fn can_add_up(shapes: [Shape], area: Int) -> Bool {
   if area <= 0 or shapes.is_empty() { return area == 0 }
-  size = shapes[0].picture.bytes.count(mark => mark is 'N' | '#' | 'S')
+  size = shapes[0].picture.bytes.count(symbol => symbol is 'N' | '#' | 'S')
   can_add_up(shapes[1..], area - size) or can_add_up(shapes[1..], area)
 }
 

@@ -1,7 +1,7 @@
 // The card that the player is trying to match.
 import browser
 import ../picture/filings { settle, sprinkle }
-import ../picture/marks { draw_footprint, draw_pencil_marks, draw_ring }
+import ../picture/overlay { draw_footprint, draw_pencil_marks, draw_ring }
 import ../picture/paper { card_color, draw_filings, draw_grid, draw_paper }
 import ../picture/pen { fresh_pen, pixel_width }
 import ../picture/sheet { Grid }
@@ -23,7 +23,7 @@ pub view Target() {
     draw_filings(pen, @filings)
   }
 
-  task mark {
+  task paint_overlay {
     restart on play.game.tray,
       play.game.marks,
       play.game.selected,
@@ -33,7 +33,7 @@ pub view Target() {
       canvases.restorations
 
     _ = await Window.next_frame()
-    pen = fresh_pen("card-marks", @pixels)
+    pen = fresh_pen("card-overlay", @pixels)
     draw_footprint(pen, play.game, play.carried)
     draw_ring(pen, play.game)
     draw_pencil_marks(pen, play.game)
@@ -46,7 +46,7 @@ pub view Target() {
     on.mount={ResizeObserver(_ => @pixels = pixel_width(element)).observe(element)}
   >
     <canvas id="card"></canvas>
-    <canvas id="card-marks"></canvas>
+    <canvas id="card-overlay"></canvas>
     <CardCells/>
     if play.game.is_won { <div class="stamp">"Matched"</div> }
   </div>

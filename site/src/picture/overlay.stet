@@ -1,11 +1,12 @@
-// The marks that tie the card to the player's paper.
+// What's drawn over the filings, to tie the card to the player's paper: the pencil marks, the ring
+// and the chosen block's footprint.
 import browser
 import math { tau }
 import ../rules/field { units_per_cell }
 import ../rules/game { Game }
 import ../rules/pattern { ring_radius }
 import ../rules/block { Block }
-import ./bench { Carried, landing, tray_station }
+import ./bench { Carried, disc_radius, landing, tray_station }
 import ./magnets { at_station, fill_block }
 import ./pen { Pen, write }
 import ./sheet { Grid, Vector, cell_center }
@@ -53,7 +54,7 @@ pub fn draw_footprint(pen: Pen, game: Game, carried: Carried?) {
     () => fill_block(pen, block, 5.0, "rgb(255 176 20 / 0.27)"),
   )
   for pole in [block.north, block.south] {
-    stroke_circle(pen, grid.spot(cell_center(pole)), 0.27 * grid.cell_size, 3.0, "#d98200")
+    stroke_circle(pen, grid.spot(cell_center(pole)), disc_radius * grid.cell_size, 3.0, "#d98200")
   }
 }
 
