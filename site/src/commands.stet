@@ -28,6 +28,15 @@ pub type Command =
 // What the message has to say about the last command.
 pub type Outcome = done | no_room | hinted(Block) | nothing_to_mend
 
+// What a command did, which decides what's said, saved and heard.
+pub data Effects {
+  outcome: Outcome,
+  needs_saving: Bool,
+  changed_laid_blocks: Bool,
+  tapped: Bool,
+  just_won: Bool,
+}
+
 pub type Shortcut = shortcuts.Command<Command>
 
 // The keys that the help lists. It covers the numbers and the arrows in a sentence.
@@ -69,7 +78,21 @@ pub fn shortcuts_for(game: Game) -> List<Shortcut> {
   (listed_shortcuts() + numbers + arrows).filter(shortcut => applies(shortcut.id, game))
 }
 
-pub fn carry_out(command: Command, edit game: Game) -> Outcome {
+pub fn carry_out(command: Command, edit game: Game) -> Effects {
+  (old_tray, old_marks, was_won) = (copy game.tray, copy game.marks, game.is_won)
+  outcome = make_move(command, edit game)
+  tapped = command == :tap
+  Effects {
+    outcome,
+    // A win ends the saved game, so the moves that follow it aren't saved.
+    needs_saving: not was_won and (tapped or game.tray != old_tray or game.marks != old_marks),
+    changed_laid_blocks: game.tray.laid() != old_tray.laid(),
+    tapped,
+    just_won: game.is_won and not was_won,
+  }
+}
+
+fn make_move(command: Command, edit game: Game) -> Outcome {
   match command {
     :choose(index) => game.select(index)
     :let_go => game.select(none)

@@ -3,13 +3,13 @@ import browser
 import router
 import storage
 import ./commands { Command, Outcome, carry_out }
+import ./feedback
 import ./grip { Grip }
 import ./picture/sheet { Vector }
 import ./rules/card { CardId, TraySize }
 import ./rules/course { lessons }
 import ./rules/scores { Score, Scores }
 import ./shelf
-import ./sound
 
 const deals_per_size = 100_000
 
@@ -26,9 +26,6 @@ var press: Grip? = none
 
 // Each game that's loaded brings its own filings, even within a round.
 pub var loads = 0
-
-// Every tap shakes the filings, even one that the game doesn't count.
-pub var knocks = 0
 
 pub live carried = @press?.carried()
 
@@ -98,26 +95,14 @@ pub fn run(command: Command) {
     return press.twist(twist)
   }
 
-  was_won = @game.is_won
-  before = copy @game.tray
-  marks_before = copy @game.marks
-  @outcome = carry_out(command, edit @game)
-  is_move = command == :tap or @game.tray != before or @game.marks != marks_before
-  if is_move and not was_won { @entry.save(@game) }
-  if @game.tray.laid() != before.laid() { sound.clack() }
-  if command == :tap { knock() }
-  if @game.is_won and not was_won { celebrate(@game.card.id, @game.score()) }
+  effects = carry_out(command, edit @game)
+  @outcome = effects.outcome
+  if effects.needs_saving { @entry.save(@game) }
+  if effects.just_won { record_win(@game.card.id, @game.score()) }
+  feedback.give(effects)
 }
 
-fn knock() {
-  @knocks += 1
-  sound.knock()
-}
-
-fn celebrate(id: CardId, score: Score) {
-  @saved_scores.change(it => it.record(id, score))
-  sound.chime()
-}
+fn record_win(id: CardId, score: Score) { @saved_scores.change(it => it.record(id, score)) }
 
 pub fn pointer_down(pointer: Int, spot: Vector) {
   catch_up()

@@ -1,4 +1,5 @@
 // The filings on the player's paper.
+import ../feedback
 import ../picture/filings { settle, sprinkle }
 import ../picture/paper { draw_filings }
 import ../picture/pen { fresh_pen, prefers_stillness }
@@ -9,16 +10,16 @@ import ./canvases
 pub view LooseFilings(pixels: Int) {
   var grains = sprinkle(1)
   var shown = settle(@grains, play.game.settled?.tray else play.game.card.starting_tray())
-  var knocks_at_start = play.knocks
+  var shakes_at_start = feedback.shakes
 
   // Watching a count is much cheaper than watching thousands of filings.
   var frames_moved = 0
 
   task settle_down {
-    restart on play.knocks
+    restart on feedback.shakes
 
     // A saved game's filings are already lying as they fell.
-    if play.knocks == @knocks_at_start { return }
+    if feedback.shakes == @shakes_at_start { return }
 
     after = settle(@grains, play.game.settled?.tray else return)
     before = copy @shown
