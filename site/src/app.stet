@@ -1,7 +1,6 @@
 import icons { Icon }
-import widgets/shortcuts
 import widgets/tooltips
-import ./commands { shortcuts_for }
+import ./controls
 import ./play
 import ./rules/course { lessons }
 import ./sound
@@ -15,19 +14,10 @@ import ./views/workbench { Workbench }
 import ./words { describe_card }
 
 view Page() {
-  var listener = shortcuts.Listener()
   var is_choosing = false
   var is_reading_help = false
 
-  fn press_key(event: KeyEvent) {
-    play.catch_up()
-    command = @listener.press(event, shortcuts_for(play.game)) else return
-
-    // A hint can't be taken back, so a press gives just one. A button ignores repeats by itself.
-    if not (command == :hint and event.repeat) { play.run(command) }
-  }
-
-  <div class="desk" on.keydown={press_key(event)}>
+  <div class="desk" on.keydown={controls.handle(:key(event))}>
     <header>
       <h1><Icon name={icons.magnet}/>"Match the Iron Filings"</h1>
       <button class="ghost" on.click={@is_choosing = true}>

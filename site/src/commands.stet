@@ -66,6 +66,10 @@ pub fn applies(command: Command, game: Game) -> Bool {
   }
 }
 
+// Whether holding its key down gives a command again. A hint can't be taken back, so a press gives
+// just one. A button ignores repeats by itself.
+pub fn can_repeat(command: Command) -> Bool { command != :hint }
+
 // The keys that do something now. The rest are left to the browser, so that the arrows can scroll.
 pub fn shortcuts_for(game: Game) -> List<Shortcut> {
   numbers = List.filled_by(game.tray.pieces.size, index => Shortcut {

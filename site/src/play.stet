@@ -4,8 +4,7 @@ import router
 import storage
 import ./commands { Command, Outcome, carry_out }
 import ./feedback
-import ./grip { Grip }
-import ./picture/sheet { Vector }
+import ./pointer
 import ./rules/card { CardId, TraySize }
 import ./rules/course { lessons }
 import ./rules/scores { Score, Scores }
@@ -22,12 +21,9 @@ live other_tabs = storage.watch(shelf.key_prefix, on.outside_change: catch_up())
 pub var game = @entry.game()
 pub var round = 0
 pub var outcome = Outcome.done
-var press: Grip? = none
 
 // Each game that's loaded brings its own filings, even within a round.
 pub var loads = 0
-
-pub live carried = @press?.carried()
 
 fn card_in_address() -> CardId {
   CardId.parse(router.query("card") else "") else @scores.first_unmatched() else :lesson(1)
@@ -59,12 +55,11 @@ fn load(id: CardId) {
   @game = @entry.game()
   @loads += 1
   @outcome = :done
-  @press = none
+  pointer.call_off()
 }
 
-// Takes up another tab's change to this card's game. News of one can come late, so call this before
-// working out what a key or a press means. It's no new round, which would lose the focus and the
-// very press that led here.
+// Takes up another tab's change to this card's game. It's no new round, which would lose the focus
+// and the very press that led here.
 pub fn catch_up() {
   if @game.is_won or not @entry.is_stale() { return }
   load(@game.card.id)
@@ -86,15 +81,8 @@ pub fn open_next() {
 
 pub fn new_deal(size: TraySize) -> CardId { :dealt(size, u32(Random.below(deals_per_size))) }
 
+// Views go through controls.handle, which catches up first.
 pub fn run(command: Command) {
-  catch_up()
-
-  // A block can be twisted while it's carried, but anything else calls the drag off.
-  if command is not :twist(_) { @press = none }
-  if command is :twist(twist) and edit @press is some(press) and press.carried() is not none {
-    return press.twist(twist)
-  }
-
   effects = carry_out(command, edit @game)
   @outcome = effects.outcome
   if effects.needs_saving { @entry.save(@game) }
@@ -103,25 +91,3 @@ pub fn run(command: Command) {
 }
 
 fn record_win(id: CardId, score: Score) { @saved_scores.change(it => it.record(id, score)) }
-
-pub fn pointer_down(pointer: Int, spot: Vector) {
-  catch_up()
-  if @press is some(other) and other.pointer != pointer { return }
-  started = Grip(@game, pointer, spot)
-  if started.piece is some(index) { run(:choose(index)) }
-  @press = started
-}
-
-pub fn pointer_move(pointer: Int, spot: Vector) {
-  if edit @press is some(press) and press.pointer == pointer { press.move_to(spot) }
-}
-
-pub fn pointer_up(pointer: Int) {
-  catch_up()
-  if @press?.pointer != pointer { return }
-  if @press.take()?.outcome(@game) is some(command) { run(command) }
-}
-
-pub fn pointer_cancel(pointer: Int) {
-  if @press?.pointer == pointer { @press = none }
-}

@@ -148,7 +148,8 @@ test "another tab's tap brings its filings and its ring" {
   press(first, "t")
   wait(400ms)
   expect is_iron(color(second, "#filings", 180, 360))
-  expect is_red(color(second, "#hand", 210, 240)) and is_red(color(second, "#card-overlay", 390, 240))
+  expect is_red(color(second, "#hand", 210, 240))
+    and is_red(color(second, "#card-overlay", 390, 240))
 }
 
 // A move of each kind that a key makes on the second card, and a mark on B2.

@@ -1,5 +1,6 @@
 // An unseen button over each of the card's cells, for making pencil marks.
 import ../commands { Direction }
+import ../controls
 import ../picture/sheet { Grid, sheet_height, sheet_width }
 import ../play
 import ../rules/block { Cell }
@@ -53,7 +54,7 @@ pub view CardCells() {
               id="cell-{x}-{y}"
               tabindex={if cell == @current { 0 } else { -1 }}
               on.focus={@current = cell}
-              on.click={play.run(:mark(cell))}
+              on.click={controls.handle(:button(:mark(cell)))}
             >
               <span class="sr-only">{describe_mark(cell, play.game.marks.get(cell))}</span>
             </button>

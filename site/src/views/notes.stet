@@ -1,5 +1,6 @@
 // What the page has to say: the card's tip, how close the last tap came, and what to do next.
 import icons { Icon }
+import ../controls
 import ../play
 import ../rules/pattern { margin_degrees }
 import ../words { degrees, report }
@@ -40,8 +41,8 @@ view Gauge() {
 
 view Onward() {
   fn reverse_and_tap() {
-    play.run(:reverse_every_pole)
-    play.run(:tap)
+    controls.handle(:button(:reverse_every_pole))
+    controls.handle(:button(:tap))
   }
 
   if play.game.card.id is :lesson(_) and play.scores.first_unmatched() is none {

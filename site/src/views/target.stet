@@ -6,6 +6,7 @@ import ../picture/paper { card_color, draw_filings, draw_grid, draw_paper }
 import ../picture/pen { fresh_pen, pixel_width }
 import ../picture/sheet { Grid }
 import ../play
+import ../pointer
 import ./canvases
 import ./card_cells { CardCells }
 
@@ -28,13 +29,13 @@ pub view Target() {
       play.game.marks,
       play.game.selected,
       play.game.settled,
-      play.carried,
+      pointer.carried,
       @pixels,
       canvases.restorations
 
     _ = await Window.next_frame()
     pen = fresh_pen("card-overlay", @pixels)
-    draw_footprint(pen, play.game, play.carried)
+    draw_footprint(pen, play.game, pointer.carried)
     draw_ring(pen, play.game)
     draw_pencil_marks(pen, play.game)
   }

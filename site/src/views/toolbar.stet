@@ -1,6 +1,7 @@
 // The buttons under the workbench.
 import icons { Icon }
 import ../commands { Command, applies }
+import ../controls
 import ../play
 import ../words { describe_piece }
 
@@ -22,7 +23,7 @@ pub view Toolbar() {
       class.primary={not play.game.is_won}
       data-tip="Settle the filings"
       data-tip-keys="T"
-      on.click={play.run(:tap)}
+      on.click={controls.handle(:button(:tap))}
     >
       <Icon name={icons.pointer}/>"Tap the paper"
     </button>
@@ -35,7 +36,7 @@ view Tool(command: Command, label: Str, letter: Str? = none, children: view()) {
     data-tip={label}
     data-tip-keys={letter}
     disabled={not applies(command, play.game)}
-    on.click={play.run(command)}
+    on.click={controls.handle(:button(command))}
   >
     children()
   </button>
@@ -50,7 +51,7 @@ pub view BlockList() {
         <button
           tabindex="-1"
           aria-pressed={play.game.selected == index}
-          on.click={play.run(:choose(index))}
+          on.click={controls.handle(:button(:choose(index)))}
         >
           {describe_piece(piece)}
         </button>
