@@ -11,6 +11,7 @@ import ./views/score_text { ScoreText }
 import ./views/target { Target }
 import ./views/toolbar { BlockList, Toolbar }
 import ./views/workbench { Workbench }
+import ./visit
 import ./words { describe_card }
 
 view Page() {
@@ -33,7 +34,7 @@ view Page() {
         <Icon name={icons.circle_question_mark}/>
       </button>
     </header>
-    <Table key={play.round}/>
+    <Table key={visit.number}/>
     if @is_choosing { <Deck on.close={@is_choosing = false}/> }
     if @is_reading_help { <Help on.close={@is_reading_help = false}/> }
     <tooltips.Tooltips/>
@@ -48,7 +49,7 @@ view SoundButton() {
   </button>
 }
 
-// This starts afresh for each card, and so do the drawings in it.
+// This starts afresh for each visit to a card, and so do the drawings in it.
 view Table() {
   <main>
     <section class="card-side">

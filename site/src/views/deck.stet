@@ -7,12 +7,13 @@ import ../rules/card { Card, CardId, LessonNumber, TraySize }
 import ../rules/course { lessons }
 import ../rules/saved_game { SavedGame, resume }
 import ../shelf
+import ../visit
 import ./miniature { Miniature }
 import ./score_text { ScoreText }
 
 pub view Deck(on.close) {
   fn choose(id: CardId) {
-    play.open(id)
+    visit.open(id)
     on.close()
   }
 
@@ -31,7 +32,7 @@ pub view Deck(on.close) {
     <div class="row">
       <strong>"Or deal a new one"</strong>
       for size in TraySize.all {
-        <button aria-label="Deal a {size.name} card" on.click={choose(play.new_deal(size))}>
+        <button aria-label="Deal a {size.name} card" on.click={choose(visit.new_deal(size))}>
           <Icon name={icons.shuffle}/>"{size.columns} × {size.rows}"
         </button>
       }

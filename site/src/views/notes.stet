@@ -3,6 +3,7 @@ import icons { Icon }
 import ../controls
 import ../play
 import ../rules/pattern { margin_degrees }
+import ../visit
 import ../words { degrees, report }
 
 pub view Notes() {
@@ -50,7 +51,7 @@ view Onward() {
   }
 
   <div class="row">
-    <button class="primary" on.click={play.open_next()}>
+    <button class="primary" on.click={visit.open_next()}>
       "Next card"<Icon name={icons.arrow_right}/>
     </button>
     <button on.click={reverse_and_tap()}>
