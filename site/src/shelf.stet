@@ -4,6 +4,7 @@ import json
 import ./rules/card { Card, CardId }
 import ./rules/game { Game }
 import ./rules/saved_game { SavedGame, resume }
+import ./rules/scores { Score }
 
 pub const key_prefix = "game/"
 
@@ -17,6 +18,11 @@ pub fn Entry.new(id: CardId) -> Entry { Entry { id, seen: Storage.get(:local, ke
 pub fn Entry.game(self) -> Game {
   text = @seen else return Game(Card(@id))
   resume(Card(@id), json.try_decode<SavedGame>(text))
+}
+
+// This is none unless the card is in progress. A card with nothing saved needn't be made at all.
+pub fn Entry.score_so_far(self) -> Score? {
+  if @seen is none { none } else { @game().score_so_far() }
 }
 
 // Whether another tab has changed the saved game since.

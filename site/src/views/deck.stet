@@ -3,9 +3,9 @@ import icons { Icon }
 import storage
 import widgets/dialog
 import ../play
-import ../rules/card { Card, CardId, LessonNumber, TraySize }
+import ../rules/card { CardId, LessonNumber, TraySize }
 import ../rules/course { lessons }
-import ../rules/saved_game { SavedGame, resume }
+import ../rules/scores { Score }
 import ../shelf
 import ../visit
 import ./miniature { Miniature }
@@ -41,38 +41,39 @@ pub view Deck(on.close) {
 }
 
 view Thumbnail(number: LessonNumber, on.choose) {
-  title = lessons[number - 1].title
+  (id, title) = (CardId.lesson(number), lessons[number - 1].title)
 
   <button
     class="plain thumbnail"
-    aria-current={play.game.card.id == :lesson(number)}
+    aria-current={play.game.card.id == id}
     on.click={on.choose()}
   >
     <Miniature lesson={number}/>
     <span>"{number}. {title}"</span>
-    <Standing id={:lesson(number)}/>
+    // The game on the table counts even if the browser couldn't save it.
+    if play.game.card.id == id and not play.game.is_won {
+      <Standing id={id} score_so_far={play.game.score_so_far()}/>
+    } else {
+      <ShelvedStanding id={id}/>
+    }
   </button>
 }
 
-view Standing(id: CardId) {
-  live saved = storage.slot<SavedGame?>(shelf.key_for(id), none)
+view ShelvedStanding(id: CardId) {
+  var entry = shelf.Entry(id)
+  live other_tabs = storage.watch(shelf.key_for(id), on.outside_change: @entry = shelf.Entry(id))
 
-  // The game on the table counts even if the browser couldn't save it.
-  live score_so_far = if play.game.card.id == id and not play.game.is_won {
-    play.game.score_so_far()
-  } else if @saved.value is some(found) {
-    resume(Card(id), found).score_so_far()
-  } else {
-    none
-  }
+  <Standing id={id} score_so_far={@entry.score_so_far()}/>
+}
 
+view Standing(id: CardId, score_so_far: Score?) {
   if play.scores.best(id) is some(score) {
     <small class="matched">"Matched in "<ScoreText score={score}/></small>
-  } else if @score_so_far is none {
+  } else if score_so_far is none {
     <small>"Not matched yet"</small>
   }
 
-  if @score_so_far is some(score) {
+  if score_so_far is some(score) {
     <small class="in-progress">"In progress, "<ScoreText score={score}/></small>
   }
 }
