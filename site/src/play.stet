@@ -20,6 +20,9 @@ pub var outcome = Outcome.done
 // Each game that's loaded brings its own filings, so they're laid afresh whenever this goes up.
 pub var loads = 0
 
+// All that the blocks and the overlay are drawn from, other than the card.
+pub live appearance = (@game.tray, @game.marks, @game.selected, @game.settled, pointer.carried)
+
 pub fn card_in_address() -> CardId {
   CardId.parse(router.query("card") else "") else @scores.first_unmatched() else :lesson(1)
 }

@@ -43,11 +43,7 @@ pub view Deck(on.close) {
 view Thumbnail(number: LessonNumber, on.choose) {
   (id, title) = (CardId.lesson(number), lessons[number - 1].title)
 
-  <button
-    class="plain thumbnail"
-    aria-current={play.game.card.id == id}
-    on.click={on.choose()}
-  >
+  <button class="plain thumbnail" aria-current={play.game.card.id == id} on.click={on.choose()}>
     <Miniature lesson={number}/>
     <span>"{number}. {title}"</span>
     // The game on the table counts even if the browser couldn't save it.

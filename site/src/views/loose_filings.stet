@@ -2,10 +2,10 @@
 import ../feedback
 import ../picture/filings { settle, sprinkle }
 import ../picture/paper { draw_filings }
-import ../picture/pen { fresh_pen, prefers_stillness }
+import ../picture/pen { prefers_stillness }
 import ../picture/shiver { shiver, shiver_seconds }
 import ../play
-import ./canvases
+import ./canvases { Canvas }
 
 pub view LooseFilings(pixels: Int) {
   var grains = sprinkle(1)
@@ -33,12 +33,12 @@ pub view LooseFilings(pixels: Int) {
     }
   }
 
-  task paint {
-    restart on @frames_moved, pixels, canvases.restorations
-
-    await next_draw()
-    draw_filings(fresh_pen("filings", pixels), @shown)
-  }
-
-  <canvas id="filings" class.faint={not play.game.is_showing_pattern()}></canvas>
+  <Canvas
+    id="filings"
+    class.faint={not play.game.is_showing_pattern()}
+    pixels={pixels}
+    shows={@frames_moved}
+    frames_to_wait={0}
+    on.paint={draw_filings(value, @shown)}
+  />
 }

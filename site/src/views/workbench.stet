@@ -2,12 +2,12 @@
 import browser
 import ../controls
 import ../picture/bench { bench_height }
-import ../picture/pen { fresh_pen, pixel_width, prefers_stillness }
+import ../picture/pen { prefers_stillness }
 import ../picture/scene { Scene }
 import ../picture/sheet { Vector, sheet_width }
 import ../play
 import ../pointer
-import ./canvases
+import ./canvases { Canvas, Layers }
 import ./loose_filings { LooseFilings }
 
 const longest_frame_ms = 50.0
@@ -17,18 +17,14 @@ fn spot_of(event: PointerEvent) -> Vector {
 }
 
 pub view Workbench() {
-  var pixels = 1
   var scene = Scene(play.game, pointer.carried)
   var last_frame = 0.0
 
+  // A change that moves no block still gets a frame, and so is painted.
+  var frames = 0
+
   task animate {
-    restart on play.game.tray,
-      play.game.marks,
-      play.game.selected,
-      play.game.settled,
-      pointer.carried,
-      @pixels,
-      canvases.restorations
+    restart on play.appearance
 
     goal = Scene(play.game, pointer.carried)
     loop {
@@ -36,23 +32,17 @@ pub view Workbench() {
       @scene.follow(goal, min(now - @last_frame, longest_frame_ms) / 1000.0)
       if prefers_stillness() { @scene = copy goal }
       @last_frame = now
-      @scene.draw_under(
-        fresh_pen("tray", @pixels, height: bench_height),
-        play.game,
-        pointer.carried,
-      )
-      @scene.draw_over(fresh_pen("hand", @pixels, height: bench_height), play.game, pointer.carried)
+      @frames += 1
       if @scene == goal { return }
     }
   }
 
-  <div
-    class="layers bench"
+  <Layers
+    class="bench"
     id="bench"
     tabindex="-1"
     role="img"
     aria-label="Your paper, with the tray beneath it"
-    on.mount={ResizeObserver(_ => @pixels = pixel_width(element)).observe(element)}
     on.pointerdown={
       if event.button == 0 { controls.handle(:pointer_down(event.id, spot_of(event))) }
     }
@@ -60,8 +50,24 @@ pub view Workbench() {
     on.pointerup={controls.handle(:pointer_up(event.id))}
     on.pointercancel={pointer.cancel(event.id)}
   >
-    <canvas id="tray"></canvas>
-    <LooseFilings key={play.loads} pixels={@pixels}/>
-    <canvas id="hand"></canvas>
-  </div>
+    view layers(pixels) {
+      <Canvas
+        id="tray"
+        pixels={pixels}
+        height={bench_height}
+        shows={@frames}
+        frames_to_wait={0}
+        on.paint={@scene.draw_under(value, play.game, pointer.carried)}
+      />
+      <LooseFilings key={play.loads} pixels={pixels}/>
+      <Canvas
+        id="hand"
+        pixels={pixels}
+        height={bench_height}
+        shows={@frames}
+        frames_to_wait={0}
+        on.paint={@scene.draw_over(value, play.game, pointer.carried)}
+      />
+    }
+  </Layers>
 }
