@@ -311,22 +311,38 @@ dialog h2 { font: bold 1.35rem var(--font-heading) }
 @media (width < 42rem) and ((height >= 34rem) or (width < 35rem)) {
   main { position: relative; grid-template: "card" "bench" "notes" / minmax(0, 1fr); gap: 0.5rem }
 
+  /* The title and the gauge go beside the card, so the title leaves the gauge room below it. */
   .card-side { display: grid; grid-template-columns: 1fr 70%; gap: 0.5rem }
-  .card-side h2 { flex-direction: column; justify-content: start; line-height: 1.2 }
-  #best { margin-inline: 0 }
 
-  /* The gauge goes beside the card, and the bench gives way a little, to leave the message room. */
-  .card-side h2 { margin-bottom: 5.5rem }
+  .card-side h2 {
+    --gauge-height: 5.5rem;
+    flex-direction: column;
+    justify-content: start;
+    margin-bottom: var(--gauge-height);
+    line-height: 1.2;
+  }
+
+  #best { margin-inline: 0 }
   .gauge { position: absolute; grid-area: card; bottom: 0; left: 0; width: calc(30% - 0.75rem) }
   .gauge strong { min-width: 100%; font-size: 1.1rem; white-space: nowrap }
-  .bench { max-width: max(16rem, 100svh - 29rem); margin-inline: auto }
+
+  /* The bench is square, and gets the height that's left by the header, the card, its own heading,
+     the buttons and the longest message. */
+  .bench {
+    --height-of-the-rest: 29rem;
+    max-width: max(16rem, 100svh - var(--height-of-the-rest));
+    margin-inline: auto;
+  }
 }
 
 /* On a short phone, the buttons go beside the bench. At 14rem, the smallest cells are 28px wide. */
 @media (22rem <= width < 28rem) and (height < 45rem) {
   .bench-side {
+    /* This is for the header, the card, the bench's heading and the longest message. */
+    --height-of-the-rest: 24.75rem;
+    --bench-width: max(14rem, 100svh - var(--height-of-the-rest));
     display: grid;
-    grid-template-columns: minmax(0, max(14rem, 100svh - 24.75rem)) minmax(5.75rem, 1fr);
+    grid-template-columns: minmax(0, var(--bench-width)) minmax(5.75rem, 1fr);
     column-gap: 0.4rem;
   }
 
@@ -341,7 +357,12 @@ dialog h2 { font: bold 1.35rem var(--font-heading) }
 /* Sideways, the sheets take the window's height, and the header and notes go beside them. */
 @media (height < 34rem) and (width >= 35rem) {
   .desk {
-    --sheet: clamp(10rem, 100svh - 5.5rem, (100vw - 14.5rem) / 2);
+    /* The bench has its heading above it and the buttons below. The notes take the spare width. */
+    --height-of-the-rest: 5.5rem;
+    --width-of-the-rest: 14.5rem;
+    --sheet: clamp(
+      10rem, 100svh - var(--height-of-the-rest), (100vw - var(--width-of-the-rest)) / 2
+    );
     display: grid;
     grid-template:
       "card bench header" auto
