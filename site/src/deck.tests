@@ -65,6 +65,7 @@ test "looking through the cards doesn't disturb a game" {
 }
 
 test "the list follows another tab's progress, and shows it beside a best score" {
+  set_time_limit(120s)  // It paints two tabs and the list of cards.
   (list, other) = (open("/?card=2"), open("/?card=1"))
   list.click("Cards 0/12")
   standing = css(".thumbnail:first-child small")

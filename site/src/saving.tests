@@ -9,6 +9,7 @@ import ./second_card { miss, miss_clue, missed_bars, missed_tab, racked_bars }
 with test_tabs
 
 test "a miss comes back after a reload, and a win ends the saved game" {
+  set_time_limit(120s)  // It loads the page four times.
   tab = missed_tab()
   tab.reload()
   wait(200ms)
@@ -104,6 +105,7 @@ test "an old game and score still load, and marks leave that game's figure curre
 }
 
 test "a damaged game opens afresh, and best scores are unaffected" {
+  set_time_limit(120s)  // It loads the page four times, and lists the cards twice.
   tab = open("/?card=1")
   press(tab, first_answer)
   tab.visit("/?card=2")
@@ -131,6 +133,7 @@ test "a saved game with a negative count of hints, or a mark outside the tray, o
 }
 
 test "numbers too large for the browser don't stop a card from opening" {
+  set_time_limit(120s)  // It loads the page seven times.
   tab = open("/?card=2")
   press(tab, "1 down t")
   saved = tab.stored(:local, "game/2") else panic("the tap wasn't saved")
